@@ -1,0 +1,25 @@
+// Body lengths, as makers and parents write them.
+
+// In micrometers, so that hundredths of a centimeter and of an inch are both exact. Nobody's
+// clothes go past 250 cm, so more than that is a slip, such as a length in millimeters.
+pub type Length = Int where 0 <= it <= 2_500_000
+
+pub const centimeter = 10_000
+const millimeter = 1_000
+const inch = 25_400
+
+type Amount = Decimal(2)
+
+// Reads a length such as "62", "62.5 cm", "62,5" or "24 in".
+pub fn parse(text: Str) -> Length? {
+  written = text.lower_ascii().replace(",", ".")
+  (suffix, unit) = if written.ends_with("in") { ("in", inch) } else { ("cm", centimeter) }
+  amount = try Amount.read(written.trim_suffix(suffix).trim())
+  Length.of(try amount.units.checked_mul(unit / 100))
+}
+
+// The number of centimeters, to the nearest tenth.
+pub fn in_cm(length: Length) -> Text {
+  tenths = (length + millimeter / 2) / millimeter
+  if tenths % 10 == 0 { "{tenths / 10}" } else { "{tenths / 10}.{tenths % 10}" }
+}
