@@ -1,7 +1,9 @@
 // Values that several modules' tests share.
 import time { Date }
+import ./garment { Garment, Range }
 import ./growth { Day, Forecast }
 import ./length { centimeter }
+import ./season { Season }
 
 pub fn date(text: Str) -> Date { Date.parse(text) else panic("{text} isn't a date") }
 
@@ -11,4 +13,20 @@ pub fn day(on: Str, cm: Int) -> Day { Day { date: date(on), length: cm * centime
 pub fn steady_growth(today: Str = "2027-01-01") -> Forecast {
   growth.forecast([day("2027-01-01", 50), day("2027-10-28", 80)], date(today))
     else panic("the estimate ends before {today}")
+}
+
+pub const winter = season.between(12, 2)
+pub const summer = season.between(6, 8)
+
+pub fn bodysuit(from_cm: Int, to_cm: Int, worn_in: Season = season.all_year) -> Garment {
+  Garment {
+    bag: "Ann",
+    kind: "bodysuit",
+    count: 1,
+    maker: "Wren",
+    label: "3m",
+    range: Range { shortest: from_cm * centimeter, longest: to_cm * centimeter },
+    season: worn_in,
+    note: "",
+  }
 }
