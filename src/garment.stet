@@ -29,6 +29,9 @@ pub type Advice =
 
 pub fn Advice.is_pass_along(self) -> Bool { self is :outgrown | :out_of_season }
 
+// How many garments these rows stand for.
+pub fn total(garments: [Garment]) -> Int { garments.sum(one => one.count) }
+
 pub fn Garment.fits(self, length: Length) -> Bool { @range.shortest <= length <= @range.longest }
 
 pub fn Garment.suits(self, day: Day) -> Bool {

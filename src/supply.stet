@@ -1,0 +1,86 @@
+// How the garments that suit a month compare with what the parents want.
+import time { Date, YearMonth }
+import ./garment { Garment, total }
+import ./growth { Day, Forecast }
+import ./season { Season }
+
+// The days of one calendar month that are in the forecast.
+pub data Month { days: Forecast }
+
+pub type WantedCount = Int where 0 <= it <= 9999
+
+// How many of a kind the parents want in each month of a season.
+pub data Want { kind: Text, season: Season, count: WantedCount }
+
+// A day on which only `count` garments suit.
+pub data LeanDay { date: Date, count: Int }
+
+// One kind of garment in one month.
+pub data Supply {
+  kind: Text,
+  wanted: Int,
+  suitable: Int,
+  shortage: Int,
+  lean_day: LeanDay?,  // the month's worst day, if that's worse than the shortage says
+}
+
+pub fn months(days: Forecast) -> List<Month> {
+  claim every month in result {
+    every day in month.days { days.has(day) }
+  }
+
+  days.chunks_by(day => day.date.year_month()).map(run => Month { days: run })
+}
+
+pub fn Month.name(self) -> YearMonth { @days[0].date.year_month() }
+
+pub fn Month.is_suited_by(self, garment: Garment) -> Bool {
+  claim result == any day in @days { garment.suits(day) }
+
+  @days.any(day => garment.suits(day))
+}
+
+pub fn Month.supply(self, kind: Str, garments: [Garment], wants: [Want]) -> Supply {
+  spec asked = wants.filter(want => want.kind == kind and want.season.months.has(@name().month))
+  claim result.wanted == (asked.first()?.count else 0)
+  claim result.suitable
+    == garments.filter(one => one.kind == kind and @is_suited_by(one)).sum(one => one.count)
+  claim result.shortage == max(result.wanted - result.suitable, 0)
+
+  // The parents are never sent to buy more than they asked for.
+  claim result.shortage == 0 or any want in wants {
+    want.kind == kind and want.season.has(@name().month) and result.shortage <= want.count
+  }
+
+  calendar_month = @name().month
+  wanted =
+    wants.first_where(want => want.kind == kind and want.season.has(calendar_month))?.count else 0
+  suiting = garments.filter(one => one.kind == kind and @is_suited_by(one))
+  suitable = total(suiting)
+  leanest = @leanest_day(suiting)
+  Supply {
+    kind,
+    wanted,
+    suitable,
+    shortage: max(wanted - suitable, 0),
+    lean_day: if leanest.count < min(wanted, suitable) { leanest } else { none },
+  }
+}
+
+// The earliest of the days on which the fewest garments suit.
+fn Month.leanest_day(self, garments: [Garment]) -> LeanDay {
+  @days
+      .map(day => LeanDay { date: day.date, count: count_on(day, garments) })
+      .min_by(lean => lean.count)
+    else panic("a month has days")
+}
+
+fn count_on(day: Day, garments: [Garment]) -> Int {
+  garments.sum(one => if one.suits(day) { one.count } else { 0 })
+}
+
+// Giving away what the program suggests can't take a garment out of any month's count.
+pub proof fn passed_along_is_never_counted(garment: Garment, days: Forecast) {
+  require garment.advice(days).is_pass_along()
+  claim every month in months(days) { not month.is_suited_by(garment) }
+}
