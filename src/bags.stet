@@ -1,0 +1,59 @@
+// Sorts the garments into their bags, and chooses the bag to open next.
+import time { Date }
+import ./garment { Advice, Garment }
+
+pub data Item { garment: Garment, advice: Advice }
+
+pub data Bag { name: Text, items: List<Item> }
+
+// A bag, by its position, and the first day on which something in it can be worn.
+pub data Opening { bag: Size, date: Date }
+
+// The bags come in the order in which the parents first listed them.
+pub fn pack(items: [Item]) -> List<Bag> {
+  items.group_by(item => copy item.garment.bag).map((name, inside) => Bag { name, items: inside })
+}
+
+pub fn Item.first_wear(self) -> Date? {
+  if @advice is :wear(date) { date } else { none }
+}
+
+pub fn Bag.first_wear(self) -> Date? {
+  claim if result is some(first) {
+    any item in @items { item.advice == :wear(first) }
+  }
+
+  claim every item in @items {
+    if item.advice is :wear(date) {
+      result is some(first) and first.day_number() <= date.day_number()
+    }
+  }
+
+  @items.filter_map(item => item.first_wear()).min_by(date => date.day_number())
+}
+
+// Of two bags that are needed on the same day, this chooses the one that's listed first.
+pub fn next_opening(bags: [Bag], opened: Set<Text>) -> Opening? {
+  claim if result is some(next) {
+    next.bag < bags.size
+      and not opened.has(bags[next.bag].name)
+      and bags[next.bag].first_wear() == next.date
+  }
+
+  // Nothing that could be worn sooner is left waiting in another bag.
+  claim every bag in bags {
+    if not opened.has(bag.name) and bag.first_wear() is some(date) {
+      result is some(next) and next.date.day_number() <= date.day_number()
+    }
+  }
+
+  var soonest: Opening? = none
+  for position, bag in bags {
+    if opened.has(bag.name) { continue }
+    date = bag.first_wear() else continue
+    if soonest is some(best) and best.date.day_number() <= date.day_number() { continue }
+    soonest = Opening { bag: position, date }
+  }
+
+  soonest
+}
