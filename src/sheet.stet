@@ -1,0 +1,71 @@
+// Reads a CSV file that a person typed, as rows that know where they came from.
+import csv
+import printf
+import unicode
+
+pub data Mistake { file: Text, line: Int? = none, message: Text }
+
+pub Mistake is Shown {
+  fn text(self) -> Text {
+    if @line is some(line) { "{@file}, line {line}: {@message}" } else { "{@file}: {@message}" }
+  }
+}
+
+pub type Row { file: Text, line: Int, cells: Map<Text, Text> }
+
+// The first row has to name each of `columns`, and may name others.
+pub fn rows(file: Str, text: Str, columns: [Str]) -> List<Row> {
+  lines = filled_lines(text) catch e {
+    fail Mistake { file, line: e.line, message: "{e.kind.message()}" }
+  }
+
+  (header_line, header) = lines.first() else fail Mistake { file, message: "it's empty" }
+  names = header.map(name => unicode.name_key(name))
+  for column in columns {
+    if names.count(name => name == column) != 1 {
+      fail Mistake { file, line: header_line, message: "it needs one column called \"{column}\"" }
+    }
+  }
+
+  lines[1..].map(((line, cells)) => {
+    var row = Row { file, line, cells: Map() }
+    for position, cell in cells {
+      if cell.is_empty() { continue }
+      if position >= names.size or names[position].is_empty() {
+        fail row.mistake("\"{cell}\" has no heading (a cell with a comma needs quotes)")
+      }
+
+      row.cells[names[position]] = cell
+    }
+
+    row
+  })
+}
+
+// Each row that isn't blank, with its line number.
+fn filled_lines(text: Str) -> List<(Int, List<Text>)> {
+  separator = csv.guess_separator(text)
+  strict =
+    csv.repair(text, separator, csv.Leniency { quotes: :allow_bare, trim_around_quotes: true })
+  var reader = csv.reader(strict, separator), lines = List<(Int, List<Text>)>()
+  while reader.next() {
+    cells = reader.row.map(cell => tidy(cell))
+    if cells.any(cell => not cell.is_empty()) { lines.push((reader.line, cells)) }
+  }
+
+  lines
+}
+
+// Puts a cell on one line, and makes it safe to send to a terminal.
+fn tidy(cell: Str) -> Text {
+  printf.replace_control_chars(unicode.trim(cell).words().list().join(" "))
+}
+
+// Returns none if the cell is blank.
+pub fn Row.optional(self, column: Str) -> Text? { @cells.get(column) }
+
+pub fn Row.required(self, column: Str) -> Text {
+  @optional(column) else fail @mistake("\"{column}\" is blank")
+}
+
+pub fn Row.mistake(self, message: Str) -> Mistake { Mistake { file: @file, line: @line, message } }

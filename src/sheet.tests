@@ -1,0 +1,31 @@
+fn pets(text: Str) -> List<(Text, Text?)> {
+  rows("pets.csv", text, ["name"]).map(row => (row.required("name"), row.optional("note")))
+}
+
+fn complaint(text: Str) -> Text {
+  _ = pets(text) catch mistake { return mistake.text() }
+  "none"
+}
+
+test "cells are found by heading, however the file was typed or exported" {
+  text = each(
+    "name,note\nRex,\"big, loud\"\nTom\n",
+    " Note , NAME\n\n \"big, loud\" , Rex\n,\n,Tom,",
+    "\u{feff}name;age;note\r\nRex;3;big, loud\r\nTom;1;\r\n",
+  )
+  expect pets(text) == [("Rex", "big, loud"), ("Tom", none)]
+}
+
+test "a cell can't break a line or steer the terminal" {
+  expect pets("name,note\n\"Big\n  Rex\",\x1b[2J") == [("Big Rex", "\u{fffd}[2J")]
+}
+
+test "a mistake names its file and line" {
+  expect complaint("\n") == "pets.csv: it's empty"
+  expect complaint(each("note", "name,name"))
+    == `pets.csv, line 1: it needs one column called "name"`
+  expect complaint("name,note\n\n,shy") == `pets.csv, line 3: "name" is blank`
+  expect complaint("name,note\nRex,big,loud")
+    == `pets.csv, line 2: "loud" has no heading (a cell with a comma needs quotes)`
+  expect complaint("name\nTom\n\"Rex").starts_with("pets.csv, line 3: ")
+}
