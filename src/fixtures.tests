@@ -3,6 +3,7 @@ import time { Date }
 import ./garment { Garment, Range }
 import ./growth { Day, Forecast }
 import ./length { centimeter }
+import ./lists { Sources }
 import ./season { Season }
 
 pub fn date(text: Str) -> Date { Date.parse(text) else panic("{text} isn't a date") }
@@ -28,5 +29,31 @@ pub fn bodysuit(from_cm: Int, to_cm: Int, worn_in: Season = season.all_year) -> 
     range: Range { shortest: from_cm * centimeter, longest: to_cm * centimeter },
     season: worn_in,
     note: "",
+  }
+}
+
+// Three bags for the baby of `steady_growth`. The two makers disagree about what "3m" means.
+pub fn three_bags() -> Sources {
+  Sources {
+    garments: """
+      bag,kind,count,maker,label,season,note
+      Ann,bodysuit,3,Wren,newborn,any
+      Bo,bodysuit,4,Wren,3m,any,striped
+      Bo,hat,,Lune,3m,summer
+      ann,Coat,1,wren,6M,winter,red
+      Cy,hat,1,Wren,6m,spring + summer
+      Cy,coat,1,Wren,2y,winter
+      """,
+    sizes: """
+      maker,label,from,to
+      Wren,newborn,,56
+      Wren,3m,56,62
+      Wren,6m,62,68
+      Wren,2y,34 in,36 in
+      Lune,3m,54,60
+      """,
+    growth: "date,length\n2027-10-28,80\n2027-01-01,50",
+    seasons: "season,from,to\nwinter,Dec,February\nspring,3,5\nsummer,jun,aug",
+    wanted: "kind,count,season\nbodysuit,4,any\ncoat,1,winter",
   }
 }

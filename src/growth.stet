@@ -12,7 +12,7 @@ pub type Estimate = List<Day>
 // Each day that's left of an estimate, in order.
 pub type Forecast = List<Day> where it.size >= 1
 
-pub fn can_follow(earlier: Day, later: Day) -> Bool {
+fn can_follow(earlier: Day, later: Day) -> Bool {
   earlier.date.day_number() < later.date.day_number() and earlier.length <= later.length
 }
 

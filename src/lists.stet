@@ -1,0 +1,175 @@
+// Reads the parents' five lists, and checks them against each other.
+import time { Date }
+import unicode { name_key }
+import ./garment { Count, Garment, Range }
+import ./growth { Day, Estimate }
+import ./length { Length }
+import ./season { Season }
+import ./sheet { Mistake, Row }
+import ./supply { Want, WantedCount }
+
+// The text of each file.
+pub data Sources { garments: Text, sizes: Text, growth: Text, seasons: Text, wanted: Text }
+
+pub data Lists { garments: List<Garment>, estimate: Estimate, wants: List<Want> }
+
+// By the name keys of the maker and the label.
+type Sizes = Map<(Text, Text), Range>
+
+// By name key.
+type Seasons = Map<Text, Season>
+
+// Makes "Hat" and "hat" one name, spelled as it first was.
+type Spellings { by_key: Map<Text, Text> = Map() }
+
+fn Spellings.settle(edit self, name: Str) -> Text { @by_key.get_or_insert(name_key(name), name) }
+
+pub fn parse(sources: Sources) -> Lists {
+  seasons = parse_seasons(sources.seasons)
+  var kinds = Spellings {}
+  wants = parse_wants(sources.wanted, seasons, edit kinds)
+  garments = parse_garments(sources.garments, parse_sizes(sources.sizes), seasons, edit kinds)
+  Lists { garments, estimate: parse_estimate(sources.growth), wants }
+}
+
+fn parse_garments(
+  text: Str,
+  sizes: Sizes,
+  seasons: Seasons,
+  edit kinds: Spellings,
+) -> List<Garment> {
+  var bags = Spellings {}, garments = List<Garment>()
+  for row in sheet.rows("garments.csv", text, [
+    "bag", "kind", "count", "maker", "label", "season",
+  ]) {
+    maker = row.required("maker")
+    label = row.required("label")
+    range = sizes.get((name_key(maker), name_key(label)))
+      else fail row.mistake("sizes.csv has no lengths for {maker} \"{label}\"")
+    count = Count.of(if row.optional("count") is none { 1 } else { number_in(row, "count") })
+      else fail row.mistake("the count has to be from 1 to 9999")
+    garments.push(Garment {
+      bag: bags.settle(row.required("bag")),
+      kind: kinds.settle(row.required("kind")),
+      count,
+      maker,
+      label,
+      range,
+      season: season_in(row, seasons),
+      note: row.optional("note") else "",
+    })
+  }
+
+  garments
+}
+
+fn parse_sizes(text: Str) -> Sizes {
+  var sizes: Sizes = Map()
+  for row in sheet.rows("sizes.csv", text, ["maker", "label", "from", "to"]) {
+    key = (name_key(row.required("maker")), name_key(row.required("label")))
+    if sizes.has(key) { fail row.mistake("this maker and label are listed twice") }
+
+    // A first size is often given as "up to" some length.
+    shortest = if row.optional("from") is none { 0 } else { length_in(row, "from") }
+    longest = length_in(row, "to")
+    if shortest >= longest { fail row.mistake("\"from\" has to be less than \"to\"") }
+    sizes[key] = Range { shortest, longest }
+  }
+
+  sizes
+}
+
+fn parse_estimate(text: Str) -> Estimate {
+  figures = sheet.rows("growth.csv", text, ["date", "length"])
+    .map(row => (Day { date: date_in(row), length: length_in(row, "length") }, row))
+    .sorted_by(((day, _)) => day.date)
+  for i in 1..figures.size {
+    (earlier, _) = figures[i - 1]
+    (later, row) = figures[i]
+    if earlier.date == later.date { fail row.mistake("{later.date} is listed twice") }
+    if earlier.length > later.length {
+      fail row.mistake("the baby is shorter than on {earlier.date}")
+    }
+  }
+
+  if figures.size < 2 {
+    fail Mistake { file: "growth.csv", message: "it needs at least two dates" }
+  }
+
+  figures.map(((day, _)) => day)
+}
+
+fn parse_seasons(text: Str) -> Seasons {
+  var seasons: Seasons = Map()
+  seasons["any"] = season.all_year
+  for row in sheet.rows("seasons.csv", text, ["season", "from", "to"]) {
+    name = name_key(row.required("season"))
+    if seasons.has(name) {
+      fail row.mistake("there's already a season called \"{name}\"")
+    }
+
+    if name.has('+') {
+      fail row.mistake("a season's name can't have a +, which joins seasons")
+    }
+
+    seasons[name] = season.between(month_in(row, "from"), month_in(row, "to"))
+  }
+
+  seasons
+}
+
+fn parse_wants(text: Str, seasons: Seasons, edit kinds: Spellings) -> List<Want> {
+  var wants = List<Want>()
+  for row in sheet.rows("wanted.csv", text, ["kind", "count", "season"]) {
+    count = WantedCount.of(number_in(row, "count"))
+      else fail row.mistake("the count has to be from 0 to 9999")
+    want = Want { kind: kinds.settle(row.required("kind")), season: season_in(row, seasons), count }
+    if wants.any(other => other.kind == want.kind and other.season.overlaps(want.season)) {
+      fail row.mistake("\"{want.kind}\" already has a count for some of these months")
+    }
+
+    wants.push(want)
+  }
+
+  wants
+}
+
+fn number_in(row: Row, column: Str) -> Int {
+  cell = row.required(column)
+  cell.to_int() else fail row.mistake("\"{cell}\" isn't a whole number")
+}
+
+fn length_in(row: Row, column: Str) -> Length {
+  cell = row.required(column)
+  length.parse(cell) else fail row.mistake("\"{cell}\" isn't a length such as 62.5 cm or 24 in")
+}
+
+fn date_in(row: Row) -> Date {
+  cell = row.required("date")
+  Date.parse(cell) else fail row.mistake("\"{cell}\" isn't a date such as 2027-03-25")
+}
+
+fn month_in(row: Row, column: Str) -> time.Month {
+  cell = row.required(column)
+  for month in 1..=12 {
+    name = time.month_names[month - 1].lower_ascii()
+    typed = cell.lower_ascii()
+    if cell.to_int() == month or (typed.size >= 3 and name.starts_with(typed)) { return month }
+  }
+
+  fail row.mistake("\"{cell}\" isn't a month such as Mar or 3")
+}
+
+// Reads one season, or several as in "spring+autumn".
+fn season_in(row: Row, seasons: Seasons) -> Season {
+  cell = row.required("season")
+  var joined = Season { months: [] }
+  for name in cell.split('+') {
+    named = seasons.get(name_key(name)) else fail row.mistake(
+      "\"{name.trim()}\" isn't one of the seasons: {seasons.keys().join(", ")}"
+    )
+    joined = joined.union(named)
+  }
+
+  joined
+}

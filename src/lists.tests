@@ -1,0 +1,92 @@
+import ./fixtures { day, three_bags }
+
+type File = garments | sizes | growth | seasons | wanted
+
+// What's said of the three bags' lists, once one of them has another row.
+fn complaint(file: File, row: Str) -> Text {
+  var sources = three_bags()
+  match file {
+    :garments => sources.garments += "\n{row}"
+    :sizes => sources.sizes += "\n{row}"
+    :growth => sources.growth += "\n{row}"
+    :seasons => sources.seasons += "\n{row}"
+    :wanted => sources.wanted += "\n{row}"
+  }
+
+  _ = parse(sources) catch mistake { return mistake.text() }
+  "none"
+}
+
+test "a label means what its own maker says" {
+  ranges = parse(three_bags()).garments.map(one => (one.range.shortest, one.range.longest))
+  expect ranges[..3] == [(0, 560_000), (560_000, 620_000), (540_000, 600_000)]
+  expect ranges[5] == (863_600, 914_400)
+}
+
+test "names match whatever their case, and a blank count is one" {
+  rows = parse(three_bags()).garments.map(one => "{one.bag} {one.count} {one.kind}")
+  expect rows[..4] == ["Ann 3 bodysuit", "Bo 4 bodysuit", "Bo 1 hat", "Ann 1 coat"]
+}
+
+test "seasons are the parents' own, and can be joined" {
+  garments = parse(three_bags()).garments
+  expect garments[3].season.months == [1, 2, 12] and garments[4].season.months == [3, 4, 5, 6, 7, 8]
+}
+
+test "the estimate is put in date order, and needs two dates" {
+  expect parse(three_bags()).estimate == [day("2027-01-01", 50), day("2027-10-28", 80)]
+  expect parse_estimate("date,length\n2027-01-01,50") fails Mistake { line: none, .. }
+}
+
+test "a garment that can't be judged is refused" {
+  (row, message) = each(
+    ("Cy,hat,1,Lune,6m,any", `sizes.csv has no lengths for Lune "6m"`),
+    ("Cy,hat,1,Wren,6m,fall", `"fall" isn't one of the seasons: any, winter, spring, summer`),
+    ("Cy,hat,1,Wren,6m", `"season" is blank`),
+    ("Cy,hat,0,Wren,6m,any", "the count has to be from 1 to 9999"),
+    ("Cy,hat,two,Wren,6m,any", `"two" isn't a whole number`),
+  )
+  expect complaint(:garments, row) == "garments.csv, line 8: {message}"
+}
+
+test "a size that's unclear is refused" {
+  (row, message) = each(
+    ("WREN,3m,50,60", "this maker and label are listed twice"),
+    ("Lune,62,62,62", `"from" has to be less than "to"`),
+    ("Lune,6m,600,670", `"600" isn't a length such as 62.5 cm or 24 in`),
+  )
+  expect complaint(:sizes, row) == "sizes.csv, line 7: {message}"
+}
+
+test "an impossible estimate is refused" {
+  (row, message) = each(
+    ("2027-01-01,51", "2027-01-01 is listed twice"),
+    ("2027-02-01,49", "the baby is shorter than on 2027-01-01"),
+    ("2027-02-30,55", `"2027-02-30" isn't a date such as 2027-03-25`),
+  )
+  expect complaint(:growth, row) == "growth.csv, line 4: {message}"
+}
+
+test "a season that's unclear is refused" {
+  (row, message) = each(
+    ("Any,1,2", `there's already a season called "any"`),
+    ("wet,Ju,Aug", `"Ju" isn't a month such as Mar or 3`),
+    ("wet,1,13", `"13" isn't a month such as Mar or 3`),
+    ("wet+cold,1,2", "a season's name can't have a +, which joins seasons"),
+  )
+  expect complaint(:seasons, row) == "seasons.csv, line 5: {message}"
+}
+
+test "a kind has one wanted count for each month" {
+  (row, message) = each(
+    ("Coat,2,any", `"coat" already has a count for some of these months`),
+    ("hat,-1,any", "the count has to be from 0 to 9999"),
+  )
+  expect complaint(:wanted, row) == "wanted.csv, line 4: {message}"
+  expect complaint(:wanted, "coat,2,spring") == "none"
+}
+
+test "any row is either read or blamed on its own file" (file: File, cells: List<Text>) {
+  said = complaint(file, cells.join(","))
+  expect said == "none" or said.starts_with("{file.name}.csv, line ")
+}
