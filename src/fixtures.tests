@@ -4,6 +4,7 @@ import ./garment { Garment, Range }
 import ./growth { Day, Forecast }
 import ./length { centimeter }
 import ./lists { Sources }
+import ./plan { Plan }
 import ./season { Season }
 
 pub fn date(text: Str) -> Date { Date.parse(text) else panic("{text} isn't a date") }
@@ -55,5 +56,15 @@ pub fn three_bags() -> Sources {
     growth: "date,length\n2027-10-28,80\n2027-01-01,50",
     seasons: "season,from,to\nwinter,Dec,February\nspring,3,5\nsummer,jun,aug",
     wanted: "kind,count,season\nbodysuit,4,any\ncoat,1,winter",
+  }
+}
+
+pub fn plan_on(today: Str, sources: Sources) -> Plan { Plan.new(lists.parse(sources), date(today)) }
+
+pub fn no_bags() -> Sources {
+  Sources {
+    ..three_bags(),
+    garments: "bag,kind,count,maker,label,season",
+    wanted: "kind,count,season",
   }
 }

@@ -1,0 +1,50 @@
+import ./fixtures { no_bags, plan_on, three_bags }
+
+test "the report gives the next bag, the shortages and what to pass along" {
+  expected = """
+    Baby clothes from 20 Feb 2027 to 28 Oct 2027
+
+    Open next
+      Bo  needed from 2 Mar 2027, for 4 × bodysuit
+
+    Still needed
+      Feb 2027  1 × bodysuit
+                1 × coat
+      Mar 2027  (only 3 × bodysuit on 1 Mar)
+      May 2027  (no bodysuit on 2 May)
+      Jun 2027  4 × bodysuit
+      Jul 2027  4 × bodysuit
+      Aug 2027  4 × bodysuit
+      Sep 2027  4 × bodysuit
+      Oct 2027  4 × bodysuit
+
+    Pass along
+      Ann  1 × coat, red (wren 6M): wrong season
+      Bo   1 × hat (Lune 3m): wrong season
+
+    """
+  expect text(plan_on("2027-02-20", three_bags()), Set.of(["Ann"])) == expected
+}
+
+test "a bag that was outgrown unopened is passed along, and isn't next" {
+  report = text(plan_on("2027-03-03", three_bags()), Set())
+  expect report.contains("Bo  needed now, for 4 × bodysuit\n")
+  expect report.contains("Ann  3 × bodysuit (Wren newborn): outgrown\n")
+}
+
+test "an empty section says so" {
+  expected = """
+    Baby clothes from 20 Feb 2027 to 28 Oct 2027
+
+    Open next
+      No unopened bag has anything to wear by 28 Oct 2027.
+
+    Still needed
+      Nothing, up to 28 Oct 2027.
+
+    Pass along
+      Nothing yet.
+
+    """
+  expect text(plan_on("2027-02-20", no_bags()), Set()) == expected
+}
