@@ -1,5 +1,7 @@
 // Values that several modules' tests share.
+import system { FakeDisk }
 import time { Date }
+import ./folder { Folder }
 import ./garment { Garment, Range }
 import ./growth { Day, Forecast }
 import ./length { centimeter }
@@ -68,3 +70,16 @@ pub fn no_bags() -> Sources {
     wanted: "kind,count,season",
   }
 }
+
+// A disk with these lists in the folder "baby".
+pub fn disk_with(sources: Sources) -> FakeDisk {
+  var disk = FakeDisk.new()
+  disk.files["baby/garments.csv"] = copy sources.garments.bytes
+  disk.files["baby/sizes.csv"] = copy sources.sizes.bytes
+  disk.files["baby/growth.csv"] = copy sources.growth.bytes
+  disk.files["baby/seasons.csv"] = copy sources.seasons.bytes
+  disk.files["baby/wanted.csv"] = copy sources.wanted.bytes
+  disk
+}
+
+pub fn baby_folder() -> Folder { Folder { path: "baby", fixed_date: date("2027-02-20") } }

@@ -1,0 +1,46 @@
+#!/usr/bin/env python3
+"""Types into the built program, on a terminal of its own, with a copy of the example."""
+import fcntl
+import os
+import pathlib
+import pty
+import select
+import shutil
+import struct
+import subprocess
+import termios
+
+COMMAND = [os.environ["PROGRAM"], "baby", "--today", "2027-01-07"]
+
+
+def wait_for(terminal, text):
+    seen = b""
+    while text.encode() not in seen:
+        ready, _, _ = select.select([terminal], [], [], 20)
+        assert ready, f"it didn't show {text!r}, but {seen!r}"
+        seen += os.read(terminal, 65536)
+
+
+def play(steps):
+    """Each step is the keys to type, and the text that they should bring up."""
+    terminal, theirs = pty.openpty()
+    fcntl.ioctl(terminal, termios.TIOCSWINSZ, struct.pack("HHHH", 24, 80, 0, 0))
+    mode = termios.tcgetattr(theirs)
+    env = {**os.environ, "TERM": "xterm"}
+    child = subprocess.Popen(COMMAND, stdin=theirs, stdout=theirs, stderr=theirs, env=env)
+    try:
+        for keys, text in steps:
+            os.write(terminal, keys.encode())
+            wait_for(terminal, text)
+        assert child.wait(20) == 0
+    finally:
+        child.kill()
+    assert termios.tcgetattr(theirs) == mode, "the terminal wasn't put back"
+
+
+example = pathlib.Path(__file__).resolve().parent.parent / "example"
+os.mkdir("baby")
+for sheet in example.glob("*.csv"):
+    shutil.copy(sheet, "baby")
+
+play([("", "Still needed"), ("p", "Priya  needed now")])
