@@ -2,11 +2,21 @@
 import ./folder { Folder }
 import ./plan { Plan }
 
+pub table Page | key: Char | title: Str {
+  plan         | 'n'       | "Next"
+  months       | 'm'       | "Months"
+}
+
 pub data App {
   folder: Folder,
   plan: Frozen<Plan>,  // shared, since the App is copied for each key
   opened: Set<Text> = Set(),
+  page: Page = :plan,
+  month: Size = 0,
+  row: Size = 0,  // the selected garment on this page
   prints_on_exit: Bool = false,
 }
 
 pub fn App.load(folder: Folder) -> App { App { folder, plan: Frozen.of(folder.read_plan()) } }
+
+pub fn App.go_to(edit self, page: Page) { (@page, @row) = (page, 0) }

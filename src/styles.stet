@@ -4,3 +4,7 @@ import extra/tui { Style }
 pub const heading = Style { bold: true }
 pub const muted = Style { dim: true }
 pub const next = Style { color: :green, bold: true }
+pub const current_page = Style { color: :cyan, bold: true, underline: true }
+pub const good = Style { color: :green }
+pub const caution = Style { color: :yellow }
+pub const short = Style { color: :red, bold: true }

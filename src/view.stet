@@ -1,7 +1,8 @@
 // What the screen shows, and what each key does.
 import extra/term_ui as ui
 import extra/tui { Run }
-import ./app { App }
+import ./app { App, Page }
+import ./browse
 import ./length
 import ./plan { Plan }
 import ./report { Section }
@@ -15,14 +16,33 @@ pub fn show(edit app: App) {
     ui.label(baby_today(app.plan))
   })
 
-  plan_page(app)
-  if ui.is_pressed(:char('p'), help: "print") {
+  page_tabs(edit app)
+  match app.page {
+    :plan => plan_page(app)
+    :months => browse.month_page(edit app)
+  }
+
+  footer(edit app)
+}
+
+fn page_tabs(edit app: App) {
+  ui.row(gap: 3, padding: (1, 0), () => {
+    for page in Page.all {
+      if ui.is_pressed(:char(page.key)) { app.go_to(page) }
+      style = if page == app.page { styles.current_page } else { styles.muted }
+      ui.label("[{page.key}] {page.title}", style: style)
+    }
+  })
+}
+
+fn footer(edit app: App) {
+  if ui.is_pressed(:char('p')) {
     app.prints_on_exit = true
     ui.quit()
   }
 
-  if ui.is_pressed(:char('q'), help: "quit") { ui.quit() }
-  ui.key_help()
+  if ui.is_pressed(:char('q')) { ui.quit() }
+  ui.label(" ←→ choose   ↑↓ scroll   p print and quit   q quit", style: styles.muted)
 }
 
 fn baby_today(plan: Plan) -> Text {

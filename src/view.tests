@@ -1,6 +1,10 @@
 // A Session runs the view with no terminal.
 import ./fixtures { baby_folder, disk_with, plan_on, three_bags }
 
+const down = "\x1b[B"
+const right = "\x1b[C"
+const left = "\x1b[D"
+
 with Fs, Disk, FileInfo, FileControl = disk_with(three_bags())
 
 // Returns the text on the screen, with each run of spaces as one.
@@ -24,10 +28,34 @@ test "the first screen has the three answers" {
   screen = screen_after("")
   expect screen.contains("20 Feb 2027, about 55 cm")
   expect screen.contains("Ann, needed now, for 3 × bodysuit")
-  expect screen.contains("│ Feb 2027 │") and screen.contains("│ · 1 × bodysuit │")
+  expect screen.contains("│ Feb 2027 ┃") and screen.contains("│ · 1 × bodysuit ┃")
   expect screen.contains("1 × hat (Lune 3m): wrong season")
 }
 
 test "before the birth, the due date is shown" {
   expect baby_today(plan_on("2026-11-01", three_bags())) == "Due 1 Jan 2027"
+}
+
+test "a month shows what suits it, and what it's short of" {
+  february = screen_after("m")
+  expect february.contains("at 55–55.8 cm")
+  expect february.contains("bodysuit 3/4, need 1 coat 0/1, need 1")
+  expect february.contains("3 × bodysuit Ann ■■······· now") and not february.contains("striped")
+
+  march = screen_after("m{right}")
+  expect march.contains("bodysuit 7/4 (3 on 1 Mar)")
+  expect march.contains("4 × bodysuit, striped Bo ■■■····· from 2 Mar 2027")
+}
+
+test "the selected garment is explained" {
+  screen = screen_after("m{right}{down}")
+  expect screen.contains("Wren 3m is 56–62 cm. Fits from 2 Mar 2027 until 1 May 2027.")
+  expect screen.contains("For any season. Wear it from 2 Mar 2027.")
+}
+
+test "the months stop at both ends, and the chosen one is always in sight" {
+  expect screen_after("m{left}") == screen_after("m")
+  last = screen_after("m{right.repeat(20)}")
+  expect last.contains("◀ Sep 2027 Oct 2027\n") and last.contains("77.3–80 cm")
+  expect last.contains("None.")
 }

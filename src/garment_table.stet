@@ -1,0 +1,106 @@
+// A table of garments with a timeline for each, and the details of the one that's selected.
+import extra/term_ui as ui
+import extra/tui { Run, Style }
+import ./bags { Item }
+import ./garment { Advice, Garment }
+import ./plan { MonthPlan, Plan }
+import ./styles
+import ./supply { Month }
+import ./words
+
+const timeline_months = 12
+
+// From this width, each month of a timeline gets two columns.
+const wide_screen = 100
+
+table Mark      | glyph: Str | meaning: Str          | style: Style {
+  suits         | "■"        | "fits and suits"      | styles.good
+  out_of_season | "□"        | "fits, out of season" | styles.caution
+  wrong_size    | "·"        | "doesn't fit"         | styles.muted
+}
+
+fn mark(one: Garment, month: Month) -> Mark {
+  if month.is_suited_by(one) { return :suits }
+  if month.days.any(day => one.fits(day.length)) { :out_of_season } else { :wrong_size }
+}
+
+// The timelines start at the month whose position is `first_month`. Returns the selected row.
+pub fn show(plan: Plan, items: [Item], first_month: Size, selected: Size) -> Size {
+  months = plan.months[first_month..].first_items(timeline_months)
+  var row = selected
+  ui.with_size((columns, _) => ui.panel("Garments", height: :fill, padding: (1, 0), () => {
+    if items.is_empty() { return ui.text("None.", style: styles.muted) }
+    row = rows(plan, items, months, if columns >= wide_screen { 2 } else { 1 }, selected)
+    legend()
+  }))
+
+  if items.get(row) is some(item) { details(plan, item) }
+  row
+}
+
+fn rows(plan: Plan, items: [Item], months: [MonthPlan], month_width: Size, selected: Size) -> Size {
+  initials = months
+    .map(one => words.short_month(one.month.name().month).first_bytes(1).pad_end(month_width))
+    .join("")
+  columns = [
+    ui.TableColumn { title: "Garment" },
+    ui.TableColumn { title: "Bag", width: :percent(18) },
+    ui.TableColumn { title: initials, width: :fixed(initials.size) },
+    ui.TableColumn { title: "To wear", width: :fixed("from 28 Feb 2027".size) },
+  ]
+  ui.table_list("garments", columns, items.size, selected, (row, column) => {
+    item = items[row]
+    match column {
+      0 => ui.label(words.description(item.garment))
+      1 => ui.label(item.garment.bag)
+      2 => timeline(item.garment, months, month_width)
+      else => ui.label(words.verdict(item.advice, plan.today), style: advice_style(item.advice))
+    }
+  })
+}
+
+table advice_style(advice: Advice) -> Style {
+  :wear(_)                    => Style {}
+  :too_early                  => styles.muted
+  :outgrown or :out_of_season => styles.caution
+}
+
+fn timeline(one: Garment, months: [MonthPlan], month_width: Size) {
+  runs = months
+    .map(planned => mark(one, planned.month))
+    .map(shown => Run { text: shown.glyph.repeat(month_width), style: shown.style })
+  ui.styled_text(runs, wraps: false)
+}
+
+fn legend() {
+  ui.row(gap: 3, () => {
+    for shown in Mark.all {
+      ui.label("{shown.glyph} {shown.meaning}", style: shown.style)
+    }
+  })
+}
+
+fn details(plan: Plan, item: Item) {
+  ui.column(height: :fixed(2), padding: (1, 0), () => {
+    ui.label(fit_summary(plan, item.garment))
+    ui.label("For {words.months_of(item.garment.season)}. {explanation(plan, item)}")
+  })
+}
+
+fn fit_summary(plan: Plan, one: Garment) -> Text {
+  size = "{words.size_label(one)} is {words.lengths(one.range.shortest, one.range.longest)}."
+  fitting = plan.days.filter(day => one.fits(day.length))
+  last = fitting.last() else return size
+  is_open_ended = last.date == plan.last_date()
+  until = if is_open_ended { "onward" } else { "until {words.full_date(last.date)}" }
+  "{size} Fits {words.starting(fitting[0].date, plan.today)} {until}."
+}
+
+fn explanation(plan: Plan, item: Item) -> Text {
+  match item.advice {
+    :wear(first) => "Wear it {words.starting(first, plan.today)}."
+    :too_early => "Keep it: its turn may come after your estimate ends."
+    :outgrown => "Pass it along: it won't fit again."
+    :out_of_season => "Pass it along: its fitting dates miss its season."
+  }
+}
