@@ -1,10 +1,13 @@
 // What's loaded, and where the parents are in it.
+import ./bags { Opening }
 import ./folder { Folder }
 import ./plan { Plan }
 
 pub table Page | key: Char | title: Str {
   plan         | 'n'       | "Next"
   months       | 'm'       | "Months"
+  kinds        | 'k'       | "Kinds"
+  bags         | 'b'       | "Bags"
 }
 
 pub data App {
@@ -13,10 +16,19 @@ pub data App {
   opened: Set<Text> = Set(),
   page: Page = :plan,
   month: Size = 0,
+  kind: Size = 0,
+  bag: Size = 0,
   row: Size = 0,  // the selected garment on this page
   prints_on_exit: Bool = false,
 }
 
 pub fn App.load(folder: Folder) -> App { App { folder, plan: Frozen.of(folder.read_plan()) } }
 
-pub fn App.go_to(edit self, page: Page) { (@page, @row) = (page, 0) }
+pub fn App.next_opening(self) -> Opening? { bags.next_opening(@plan.bags, @opened) }
+
+// The page of bags starts at the one to open next.
+pub fn App.go_to(edit self, page: Page) {
+  if page == @page { return }
+  (@page, @row) = (page, 0)
+  if page is :bags and @next_opening() is some(next) { @bag = next.bag }
+}

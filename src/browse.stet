@@ -3,16 +3,19 @@ import unicode
 import extra/term_ui as ui
 import extra/tui { Style }
 import ./app { App }
-import ./bags { Item }
+import ./bags { Bag, Item }
 import ./garment_table
+import ./plan { MonthPlan }
 import ./styles
 import ./supply { Supply }
 import ./words
 
 const supply_width = 36
+const min_table_rows = 10
+const month_column_width = 4
 
 pub fn month_page(edit app: App) {
-  plan = app.plan
+  plan = copy app.plan
   names = plan.months.map(one => words.month_and_year(one.month.name()))
   if chooser(names, edit app.month) { app.row = 0 }
 
@@ -23,7 +26,7 @@ pub fn month_page(edit app: App) {
   items = plan.items.filter(item => planned.month.is_suited_by(item.garment))
   ui.with_size((columns, rows) => {
     title = "What suits, of what's wanted, at {lengths}"
-    ui.panel(title, height: :at_most(rows / 2), padding: (1, 0), () => {
+    ui.panel(title, height: :at_most(max(rows - min_table_rows, 3)), padding: (1, 0), () => {
       supply_grid(supplies, max(columns / (supply_width + 4), 1))
     })
 
@@ -60,6 +63,83 @@ fn supply_text(supply: Supply) -> Text {
 fn supply_style(supply: Supply) -> Style {
   if supply.shortage > 0 { return styles.short }
   if supply.lean_day is none { styles.good } else { styles.caution }
+}
+
+pub fn kind_page(edit app: App) {
+  plan = copy app.plan
+  if plan.kinds.is_empty() { return nothing_listed() }
+  if chooser(plan.kinds, edit app.kind) { app.row = 0 }
+
+  ui.panel("Month by month", padding: (1, 0), () => kind_counts(plan.months, app.kind))
+  items = plan.items.filter(item => item.garment.kind == plan.kinds[app.kind])
+  garments(edit app, items.sorted_by(item => item.garment.range.shortest), 0)
+}
+
+// A column for each of the months that there's room for.
+fn kind_counts(months: [MonthPlan], kind: Size) {
+  headings = ["", "Wanted", "Suitable", "Short"]
+  ui.row(() => {
+    ui.column(() => {
+      for heading in headings { ui.label(heading) }
+    })
+
+    ui.with_size(height: :fixed(headings.size), (columns, _) => ui.row(() => {
+      for planned in months.first_items(columns / month_column_width) {
+        supply = planned.supplies[kind]
+        name = words.short_month(planned.month.name().month)
+        ui.column(width: :fixed(month_column_width), () => {
+          ui.label(name, style: styles.heading, align: :right)
+          ui.label("{supply.wanted}", align: :right)
+          ui.label("{supply.suitable}", align: :right)
+          ui.label("{supply.shortage}", style: supply_style(supply), align: :right)
+        })
+      }
+    }))
+  })
+}
+
+pub fn bag_page(edit app: App) {
+  plan = copy app.plan
+  if plan.bags.is_empty() { return nothing_listed() }
+  if chooser(plan.bags.map(bag => bag.name), edit app.bag) { app.row = 0 }
+
+  bag = plan.bags[app.bag]
+  ui.panel(bag.name, padding: (1, 0), () => {
+    bag_status(app, bag)
+    ui.label(bag_contents(bag))
+  })
+
+  garments(edit app, bag.items, 0)
+}
+
+fn bag_status(app: App, bag: Bag) {
+  first = bag.first_wear()
+    else return ui.label("Nothing in it to wear by {words.full_date(app.plan.last_date())}.")
+  needed = "It's needed {words.starting(first, app.plan.today)}."
+  if app.next_opening()?.bag == app.bag {
+    ui.label("Open this one next. {needed}", style: styles.next)
+  } else {
+    ui.label(needed)
+  }
+}
+
+fn bag_contents(bag: Bag) -> Text {
+  var to_wear = 0, to_keep = 0, to_pass = 0
+  for item in bag.items {
+    match item.advice {
+      :wear(_) => to_wear += item.garment.count
+      :too_early => to_keep += item.garment.count
+      :outgrown | :out_of_season => to_pass += item.garment.count
+    }
+  }
+
+  "{to_wear} to wear, {to_keep} to keep for later, {to_pass} to pass along."
+}
+
+fn nothing_listed() {
+  ui.panel("Garments", height: :fill, padding: (1, 0), () => {
+    ui.text("There's nothing in garments.csv yet.", style: styles.muted)
+  })
 }
 
 fn garments(edit app: App, items: [Item], first_month: Size) {

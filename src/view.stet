@@ -10,7 +10,7 @@ import ./styles
 import ./words
 
 pub fn show(edit app: App) {
-  ui.row(padding: (1, 0), () => {
+  ui.row(gap: 1, padding: (1, 0), () => {
     ui.label("The Next Box of Clothes", style: styles.heading)
     ui.spacer()
     ui.label(baby_today(app.plan))
@@ -20,6 +20,8 @@ pub fn show(edit app: App) {
   match app.page {
     :plan => plan_page(app)
     :months => browse.month_page(edit app)
+    :kinds => browse.kind_page(edit app)
+    :bags => browse.bag_page(edit app)
   }
 
   footer(edit app)

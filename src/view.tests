@@ -1,5 +1,5 @@
 // A Session runs the view with no terminal.
-import ./fixtures { baby_folder, disk_with, plan_on, three_bags }
+import ./fixtures { baby_folder, disk_with, no_bags, plan_on, three_bags }
 
 const down = "\x1b[B"
 const right = "\x1b[C"
@@ -58,4 +58,46 @@ test "the months stop at both ends, and the chosen one is always in sight" {
   last = screen_after("m{right.repeat(20)}")
   expect last.contains("◀ Sep 2027 Oct 2027\n") and last.contains("77.3–80 cm")
   expect last.contains("None.")
+}
+
+test "a kind shows its counts for each month, and its garments from every bag" {
+  bodysuits = screen_after("k")
+  expect bodysuits.contains("│ Feb Mar Apr May Jun Jul Aug Sep Oct │")
+  expect bodysuits.contains("Wanted 4 4 4 4 4 4 4 4 4")
+  expect bodysuits.contains("Suitable 3 7 4 4 0 0 0 0 0")
+  expect bodysuits.contains("Short 1 0 0 0 4 4 4 4 4")
+
+  coats = screen_after("k{down}{right}")
+  expect coats.contains("1 × coat, red Ann ···□□···· wrong season")
+  expect coats.contains("1 × coat Cy ········· keep for later")
+  expect coats.contains("For Dec–Feb. Pass it along: its fitting dates miss its season.")
+}
+
+test "a bag shows when it's needed and what's in it" {
+  ann = screen_after("b")
+  expect ann.contains("Open this one next. It's needed now.")
+  expect ann.contains("3 to wear, 0 to keep for later, 1 to pass along.")
+
+  cy = screen_after("b{right}{right}")
+  expect cy.contains("│ It's needed from 1 May 2027.") and not cy.contains("bodysuit")
+  expect cy.contains("1 to wear, 1 to keep for later, 0 to pass along.")
+}
+
+test "empty lists can be browsed" {
+  var app = App { folder: baby_folder(), plan: Frozen.of(plan_on("2027-02-20", no_bags())) }
+  expect press(edit app, "m{down}").contains("Nothing is wanted this month.")
+  expect press(edit app, "{each("k", "b")}{right}{down}").contains("nothing in garments.csv")
+}
+
+type Cells = Int where 1 <= it <= 130
+
+test "any keys work at any size" (choices: List<u8>, columns: Cells, rows: Cells) {
+  var app = App.load(baby_folder()), session = ui.Session.new((columns, rows))
+  _ = render(edit session, edit app)
+  for choice in choices.first_items(40) {
+    events = session.active_events()
+    session.send_event(events[choice % events.size])
+    _ = render(edit session, edit app)
+    expect app.month < 9 and app.kind < 3 and app.bag < 3
+  }
 }
