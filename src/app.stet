@@ -18,11 +18,15 @@ pub data App {
   month: Size = 0,
   kind: Size = 0,
   bag: Size = 0,
-  row: Size = 0,  // the selected garment on this page
+  row: Size = 0,         // the selected garment on this page
+  notice: Text? = none,  // shown until the next key
   prints_on_exit: Bool = false,
 }
 
-pub fn App.load(folder: Folder) -> App { App { folder, plan: Frozen.of(folder.read_plan()) } }
+pub fn App.load(folder: Folder) -> App {
+  plan = folder.read_plan()
+  App { folder, opened: folder.read_opened(plan), plan: Frozen.of(plan) }
+}
 
 pub fn App.next_opening(self) -> Opening? { bags.next_opening(@plan.bags, @opened) }
 
@@ -31,4 +35,16 @@ pub fn App.go_to(edit self, page: Page) {
   if page == @page { return }
   (@page, @row) = (page, 0)
   if page is :bags and @next_opening() is some(next) { @bag = next.bag }
+}
+
+// Marks the chosen bag as opened, or as not. The screen changes only once that's saved.
+pub fn App.toggle_opened(edit self) {
+  name = @plan.bags[@bag].name
+  is_opened = not @opened.has(name)
+  @folder.mark(name, is_opened) catch e {
+    @notice = "Not saved: {e}"
+    return
+  }
+
+  if is_opened { _ = @opened.add(name) } else { _ = @opened.swap_remove(name) }
 }

@@ -101,7 +101,9 @@ fn kind_counts(months: [MonthPlan], kind: Size) {
 pub fn bag_page(edit app: App) {
   plan = copy app.plan
   if plan.bags.is_empty() { return nothing_listed() }
-  if chooser(plan.bags.map(bag => bag.name), edit app.bag) { app.row = 0 }
+  names = plan.bags.map(bag => if app.opened.has(bag.name) { "✓ {bag.name}" } else { bag.name })
+  if chooser(names, edit app.bag) { app.row = 0 }
+  if ui.is_pressed(:char('o')) { app.toggle_opened() }
 
   bag = plan.bags[app.bag]
   ui.panel(bag.name, padding: (1, 0), () => {
@@ -113,6 +115,7 @@ pub fn bag_page(edit app: App) {
 }
 
 fn bag_status(app: App, bag: Bag) {
+  if app.opened.has(bag.name) { return ui.label("Opened.", style: styles.good) }
   first = bag.first_wear()
     else return ui.label("Nothing in it to wear by {words.full_date(app.plan.last_date())}.")
   needed = "It's needed {words.starting(first, app.plan.today)}."

@@ -1,7 +1,8 @@
-// The folder that holds the parents' lists.
+// The folder that holds the parents' lists, and the record of which bags they've opened.
 import io
 import system
 import time { Date }
+import unicode { name_key }
 import zone
 import ./lists { Sources }
 import ./plan { Plan }
@@ -22,3 +23,26 @@ pub fn Folder.read_plan(self) -> Plan {
 }
 
 fn local_date() -> Date { zone.local(system.time_zone()).to_local(Clock.now()).date }
+
+// The names of the plan's bags that opened.txt lists, one on each line.
+pub fn Folder.read_opened(self, plan: Plan) -> Set<Text> {
+  text = io.read_text(@opened_file()) catch io.Error { reason: :missing, .. } { "" }
+  keys = Set.of(text.lines().map(name => name_key(name)))
+  Set.of(plan.bags.map(bag => copy bag.name).filter(name => keys.has(name_key(name))))
+}
+
+// Changes just this bag's line, since the other parent may be marking bags too.
+pub fn Folder.mark(self, bag: Str, is_opened: Bool) {
+  io.update(@opened_file(), had => {
+    text = (had else []).utf8() else fail io.error(@opened_file(), :not_utf8)
+    var kept = ""
+    for name in text.lines() {
+      if name_key(name) != name_key(bag) { kept += "{name}\n" }
+    }
+
+    if is_opened { kept += "{bag}\n" }
+    kept.into_bytes()
+  })
+}
+
+fn Folder.opened_file(self) -> Path { "{@path}/opened.txt" }

@@ -10,6 +10,11 @@ import ./styles
 import ./words
 
 pub fn show(edit app: App) {
+  ui.intercept_keys(_ => {
+    app.notice = none
+    false
+  })
+
   ui.row(gap: 1, padding: (1, 0), () => {
     ui.label("The Next Box of Clothes", style: styles.heading)
     ui.spacer()
@@ -44,7 +49,11 @@ fn footer(edit app: App) {
   }
 
   if ui.is_pressed(:char('q')) { ui.quit() }
-  ui.label(" ←→ choose   ↑↓ scroll   p print and quit   q quit", style: styles.muted)
+  ui.column(padding: (1, 0), () => {
+    if app.notice is some(notice) { return ui.text(notice, style: styles.caution) }
+    marking = if app.page is :bags { "o opened or not  " } else { "" }
+    ui.label("←→ choose  ↑↓ scroll  {marking}p print and quit  q quit", style: styles.muted)
+  })
 }
 
 fn baby_today(plan: Plan) -> Text {
@@ -61,6 +70,7 @@ fn plan_page(app: App) {
       Run { text: entry.heading, style: styles.next },
       Run { text: ", {entry.lines.join(" ")}" },
     ])
+    ui.label("Press b to look inside, and then o to mark it as opened.", style: styles.muted)
   })
 
   needed = report.still_needed(app.plan)

@@ -101,3 +101,19 @@ test "any keys work at any size" (choices: List<u8>, columns: Cells, rows: Cells
     expect app.month < 9 and app.kind < 3 and app.bag < 3
   }
 }
+
+test "opening a bag moves the plan on to the next, and can be undone" {
+  expect screen_after("bo").contains("✓ Ann Bo Cy")
+  expect screen_after("").contains("Bo, needed from 2 Mar 2027")
+  expect screen_after("b").contains("Open this one next. It's needed from 2 Mar 2027.")
+  expect screen_after("b{left}on").contains("Ann, needed now")
+  expect screen_after("").contains("Ann, needed now")
+}
+
+test "a mark that can't be saved isn't shown, and the next key clears the message" {
+  Fs.free_bytes = 0
+  var app = App.load(baby_folder())
+  screen = press(edit app, "bo")
+  expect screen.contains("Not saved: ") and screen.contains("Open this one next.")
+  expect not press(edit app, down).contains("Not saved: ")
+}

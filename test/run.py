@@ -44,3 +44,7 @@ for sheet in example.glob("*.csv"):
     shutil.copy(sheet, "baby")
 
 play([("", "Still needed"), ("p", "Priya  needed now")])
+play([("", "Still needed"), ("m", "What suits"), ("k", "Suitable"), ("bo", "Opened."), ("q", "")])
+
+# The next run remembers the bag that was opened.
+assert "Tom and Ana  needed now" in subprocess.check_output([*COMMAND, "--print"]).decode()

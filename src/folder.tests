@@ -1,0 +1,46 @@
+import sim
+import tasks
+import ./fixtures { baby_folder, disk_with, plan_on, three_bags }
+
+with Fs, Disk, FileInfo, FileControl = disk_with(three_bags())
+
+fn opened() -> List<Text> {
+  baby_folder().read_opened(plan_on("2027-02-20", three_bags())).keys()
+}
+
+test "marks ignore case, and a bag that's no longer listed keeps its line" {
+  io.save("baby/opened.txt", "BO\r\nGran\r\ncy")
+  expect opened() == ["Bo", "Cy"]
+  baby_folder().mark("Bo", false)
+  baby_folder().mark("Ann", true)
+  expect io.read_text("baby/opened.txt") == "Gran\ncy\nAnn\n"
+}
+
+test "marking a bag leaves the lists alone" {
+  before = copy Fs.files
+  baby_folder().mark("Ann", true)
+  expect Fs.files.size == before.size + 1
+    and before.all((name, bytes) => Fs.files.get(name) == bytes)
+}
+
+test "bags that are marked at the same time are all kept" {
+  simulate(() => {
+    saved = tasks.map(["Ann", "Bo", "Cy"], bag => {
+      baby_folder().mark(bag, true) catch _ { return "" }
+      "{bag}\n"
+    })
+
+    file = Fs.files.get("baby/opened.txt") else []
+    expect saved.all(line => file.contains(line))
+  })
+}
+
+test "a crash or a failing disk loses no earlier mark" {
+  baby_folder().mark("Ann", true)
+  simulate(() => sim.with_crashes(() => {
+    baby_folder().mark("Bo", true) catch _ {}
+  }))
+
+  Disk.restart(Sim.below(9))
+  expect opened() == ["Ann"] or opened() == ["Ann", "Bo"]
+}
