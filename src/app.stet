@@ -48,3 +48,13 @@ pub fn App.toggle_opened(edit self) {
 
   if is_opened { _ = @opened.add(name) } else { _ = @opened.swap_remove(name) }
 }
+
+// Reads the lists and the date again. If a list has a mistake, the plan stays as it was.
+pub fn App.reload(edit self) {
+  fresh = App.load(@folder) catch e {
+    @notice = "Not reloaded: {e}"
+    return
+  }
+
+  self = App { ..fresh, page: @page, notice: "Reloaded." }
+}

@@ -43,6 +43,7 @@ fn page_tabs(edit app: App) {
 }
 
 fn footer(edit app: App) {
+  if ui.is_pressed(:char('r')) { app.reload() }
   if ui.is_pressed(:char('p')) {
     app.prints_on_exit = true
     ui.quit()
@@ -52,7 +53,10 @@ fn footer(edit app: App) {
   ui.column(padding: (1, 0), () => {
     if app.notice is some(notice) { return ui.text(notice, style: styles.caution) }
     marking = if app.page is :bags { "o opened or not  " } else { "" }
-    ui.label("←→ choose  ↑↓ scroll  {marking}p print and quit  q quit", style: styles.muted)
+    ui.label(
+      "←→ choose  ↑↓ scroll  {marking}r reload  p print and quit  q quit",
+      style: styles.muted,
+    )
   })
 }
 

@@ -1,4 +1,5 @@
 // A Session runs the view with no terminal.
+import io
 import ./fixtures { baby_folder, disk_with, no_bags, plan_on, three_bags }
 
 const down = "\x1b[B"
@@ -116,4 +117,19 @@ test "a mark that can't be saved isn't shown, and the next key clears the messag
   screen = press(edit app, "bo")
   expect screen.contains("Not saved: ") and screen.contains("Open this one next.")
   expect not press(edit app, down).contains("Not saved: ")
+}
+
+test "r picks up a change to the lists, even if the chosen bag is gone" {
+  var app = App.load(baby_folder())
+  io.save("baby/garments.csv", "bag,kind,count,maker,label,season\nGran,bib,2,Wren,3m,any")
+  screen = press(edit app, "b{right}{right}r")
+  expect screen.contains("2 × bib Gran") and screen.contains("Reloaded.")
+}
+
+test "after a mistake, the last good plan stays on the screen" {
+  var app = App.load(baby_folder())
+  io.save("baby/growth.csv", "date,length\nsoon,50")
+  screen = press(edit app, "r")
+  expect screen.contains("Not reloaded: growth.csv, line 2: ")
+    and screen.contains("Ann, needed now")
 }
