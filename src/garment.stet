@@ -58,6 +58,10 @@ pub fn Garment.advice(self, days: Forecast) -> Advice {
     or days.any(day => @suits(day))
     or days[days.size - 1].length <= @range.longest
 
+  // What can be worn is advised from the first day on which it can.
+  claim (result is :wear(_)) == days.any(day => @suits(day))
+  claim if days.find_where(day => @suits(day)) is some(first) { result == :wear(days[first].date) }
+
   if days.first_where(day => @suits(day)) is some(first) { return :wear(first.date) }
   if days[days.size - 1].length <= @range.longest { return :too_early }
   if days.any(day => @fits(day.length)) { :out_of_season } else { :outgrown }
