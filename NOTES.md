@@ -25,3 +25,18 @@
    lists are never changed.
 
 ## Other rules
+- Of two bags that are needed on the same day, the one listed first in garments.csv is next. A bag
+  with nothing to wear is never next.
+- Garments count toward a month whether or not their bag has been opened.
+- A kind with no row in wanted.csv for a month is wanted 0 times. Two rows for one kind can't share
+  a month.
+- Names match whatever their case or surrounding spaces. A bag or a kind keeps its first spelling.
+- A length is at most 250 cm, with at most two decimals, and a comma in it is a decimal mark. A
+  count is at most 9999. Lengths are always shown in centimeters.
+- Rows of growth.csv may come in any order, but it needs two dates, none twice, and the baby can't
+  shrink. An estimate that ended before today is refused.
+- Lists may be separated by commas, semicolons or tabs. Other columns and blank rows are ignored.
+- Only the first mistake is reported. At the start it ends the program with exit code 1. On a
+  reload, the last good plan stays.
+- Today is the local date when the lists were last loaded.
+- A bag shows as opened only once that's saved. A line in opened.txt for an unknown bag is kept.
