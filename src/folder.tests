@@ -24,6 +24,12 @@ test "marking a bag leaves the lists alone" {
 }
 
 test "bags that are marked at the same time are all kept" {
+  run_as_written()
+  _ = tasks.map(["Ann", "Bo", "Cy"], bag => baby_folder().mark(bag, true))
+  expect opened() == ["Ann", "Bo", "Cy"]
+}
+
+test "on a failing disk, each of those marks that succeeded is kept" {
   simulate(() => {
     saved = tasks.map(["Ann", "Bo", "Cy"], bag => {
       baby_folder().mark(bag, true) catch _ { return "" }
