@@ -49,6 +49,11 @@ test "a garment that can't be judged is refused" {
   expect complaint(:garments, row) == "garments.csv, line 8: {message}"
 }
 
+test "a row with an unknown size can't hide in the note before it" {
+  expect complaint(:garments, "X,hat,1,Wren,3m,any,\"open\nY,hat,1,Wren,50,any,ears 2\"")
+    == "garments.csv, line 8: a quote isn't closed on this line"
+}
+
 test "a size that's unclear is refused" {
   (row, message) = each(
     ("WREN,3m,50,60", "this maker and label are listed twice"),

@@ -13,12 +13,12 @@ pub Mistake is Shown {
 
 pub type Row { file: Text, line: Int, cells: Map<Text, Text> }
 
+const line_breaks = ascii_set("\r\n")
+const open_quote = "a quote isn't closed on this line"
+
 // The first row has to name each of `columns`, and may name others.
 pub fn rows(file: Str, text: Str, columns: [Str]) -> List<Row> {
-  lines = filled_lines(text) catch e {
-    fail Mistake { file, line: e.line, message: "{e.kind.message()}" }
-  }
-
+  lines = filled_lines(file, text)
   (header_line, header) = lines.first() else fail Mistake { file, message: "it's empty" }
   names = header.map(name => unicode.name_key(name))
   for column in columns {
@@ -43,17 +43,32 @@ pub fn rows(file: Str, text: Str, columns: [Str]) -> List<Row> {
 }
 
 // Each row that isn't blank, with its line number.
-fn filled_lines(text: Str) -> List<(Int, List<Text>)> {
+fn filled_lines(file: Str, text: Str) -> List<(Int, List<Text>)> {
   separator = csv.guess_separator(text)
   strict =
     csv.repair(text, separator, csv.Leniency { quotes: :allow_bare, trim_around_quotes: true })
   var reader = csv.reader(strict, separator), lines = List<(Int, List<Text>)>()
-  while reader.next() {
+  loop {
+    has_row = reader.next() catch e {
+      // Only an open quote carries a row on to a later line, so that quote is the one to mend.
+      message = if e.line > reader.line { open_quote } else { "{e.kind.message()}" }
+      fail Mistake { file, line: reader.line, message }
+    }
+
+    if not has_row { return lines }
+    if joins_rows(reader.row, separator) {
+      fail Mistake { file, line: reader.line, message: open_quote }
+    }
+
     cells = reader.row.map(cell => tidy(cell))
     if cells.any(cell => not cell.is_empty()) { lines.push((reader.line, cells)) }
   }
+}
 
-  lines
+// A quoted cell may have line breaks, so two stray quotes make valid CSV of all that's between
+// them. Every row of a list has a separator, so none is lost if only one of a row's lines has one.
+fn joins_rows(cells: [Text], separator: csv.Separator) -> Bool {
+  cells.join("{Char(separator)}").split_in(line_breaks).count(line => line.has(separator)) > 1
 }
 
 // Puts a cell on one line, and makes it safe to send to a terminal.

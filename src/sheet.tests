@@ -29,3 +29,26 @@ test "a mistake names its file and line" {
     == `pets.csv, line 2: "loud" has no heading (a cell with a comma needs quotes)`
   expect complaint("name\nTom\n\"Rex").starts_with("pets.csv, line 3: ")
 }
+
+test "a quote that's left open can't swallow a row, and is blamed on its own line" {
+  rest = each(
+    "\nTom,ears 2\"",
+    "\r\nTom,shy\r\nBen,ears 2\"",
+    "\rTom,ears 2\"",
+    "\nTom\",shy",
+    "\nTom,shy\nBen,\"big, loud\"",
+  )
+  expect complaint("name,note,age\nRex,\"open{rest}")
+    == "pets.csv, line 2: a quote isn't closed on this line"
+}
+
+test "nor can one in the headings" {
+  expect complaint("name,\"note\nTom,ears 2\"")
+    == "pets.csv, line 1: a quote isn't closed on this line"
+}
+
+test "a note may run over several lines, which count toward later line numbers" {
+  text = "name,note\nRex,\"big, loud\nand kind\"\nTom,ears 2\""
+  expect pets(text) == [("Rex", "big, loud and kind"), ("Tom", `ears 2"`)]
+  expect complaint("{text}\n,shy") == `pets.csv, line 5: "name" is blank`
+}
