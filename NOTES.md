@@ -36,6 +36,7 @@
 - Rows of growth.csv may come in any order, but it needs two dates, none twice, and the baby can't
   shrink. An estimate that ended before today is refused.
 - Lists may be separated by commas, semicolons or tabs. Other columns and blank rows are ignored.
+- Files have to be UTF-8. Any other is refused, at its first line that isn't.
 - A quoted cell may have line breaks, but only one of its row's lines may have a separator. Two such
   lines could be two rows, so they're refused as a quote that isn't closed.
 - Only the first mistake is reported. At the start it ends the program with exit code 1. On a

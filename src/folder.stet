@@ -6,27 +6,30 @@ import unicode { name_key }
 import zone
 import ./lists { Sources }
 import ./plan { Plan }
+import ./sheet
 
 // `fixed_date` stands in for today, if the parents gave one.
 pub data Folder { path: Path, fixed_date: Date? }
 
 pub fn Folder.read_plan(self) -> Plan {
   sources = Sources {
-    garments: io.read_text("{@path}/garments.csv"),
-    sizes: io.read_text("{@path}/sizes.csv"),
-    growth: io.read_text("{@path}/growth.csv"),
-    seasons: io.read_text("{@path}/seasons.csv"),
-    wanted: io.read_text("{@path}/wanted.csv"),
+    garments: @read("garments.csv"),
+    sizes: @read("sizes.csv"),
+    growth: @read("growth.csv"),
+    seasons: @read("seasons.csv"),
+    wanted: @read("wanted.csv"),
   }
 
   Plan.new(lists.parse(sources), @fixed_date else local_date())
 }
 
+fn Folder.read(self, file: Str) -> Text { sheet.decode(file, io.read("{@path}/{file}")) }
+
 fn local_date() -> Date { zone.local(system.time_zone()).to_local(Clock.now()).date }
 
 // The names of the plan's bags that opened.txt lists, one on each line.
 pub fn Folder.read_opened(self, plan: Plan) -> Set<Text> {
-  text = io.read_text(@opened_file()) catch io.Error { reason: :missing, .. } { "" }
+  text = @read("opened.txt") catch io.Error { reason: :missing, .. } { "" }
   keys = Set.of(text.lines().map(name => name_key(name)))
   Set.of(plan.bags.map(bag => copy bag.name).filter(name => keys.has(name_key(name))))
 }
@@ -34,7 +37,7 @@ pub fn Folder.read_opened(self, plan: Plan) -> Set<Text> {
 // Changes just this bag's line, since the other parent may be marking bags too.
 pub fn Folder.mark(self, bag: Str, is_opened: Bool) {
   io.update(@opened_file(), had => {
-    text = (had else []).utf8() else fail io.error(@opened_file(), :not_utf8)
+    text = sheet.decode("opened.txt", had else [])
     var kept = ""
     for name in text.lines() {
       if name_key(name) != name_key(bag) { kept += "{name}\n" }

@@ -61,3 +61,10 @@ test "so does a list that's missing" {
   expect main() == 1
   expect Log.lines == [`nextbox: "baby/sizes.csv": no such file or folder`]
 }
+
+test "so does a file that's saved as Latin-1, with its line" {
+  file = each("garments.csv", "sizes.csv", "growth.csv", "seasons.csv", "wanted.csv", "opened.txt")
+  Fs.files["baby/{file}"] = concat(["name\nZo", [0xeb]])
+  expect main() == 1
+  expect Log.lines == ["nextbox: {file}, line 2: it isn't UTF-8, so save the file as UTF-8"]
+}

@@ -16,6 +16,14 @@ pub type Row { file: Text, line: Int, cells: Map<Text, Text> }
 const line_breaks = ascii_set("\r\n")
 const open_quote = "a quote isn't closed on this line"
 
+// Only UTF-8 is read, since any other encoding would be a guess.
+pub fn decode(file: Str, bytes: [u8]) -> Text {
+  if bytes.utf8() is some(text) { return text }
+  position = bytes.split('\n').list().find_where(line => line.utf8() is none)
+    else panic("no character has a line break inside it")
+  fail Mistake { file, line: position + 1, message: "it isn't UTF-8, so save the file as UTF-8" }
+}
+
 // The first row has to name each of `columns`, and may name others.
 pub fn rows(file: Str, text: Str, columns: [Str]) -> List<Row> {
   lines = filled_lines(file, text)

@@ -52,3 +52,23 @@ test "a note may run over several lines, which count toward later line numbers" 
   expect pets(text) == [("Rex", "big, loud and kind"), ("Tom", `ears 2"`)]
   expect complaint("{text}\n,shy") == `pets.csv, line 5: "name" is blank`
 }
+
+test "text that isn't UTF-8 is blamed on the first line that isn't" {
+  latin_1: List<u8> = ['Z', 'o', 0xeb]
+  (bytes, number) = each(
+    (concat(["name\r\nZoë\r\n\r\n", latin_1, "\r\n", latin_1]), 4),
+    (concat(["name\n", latin_1]), 2),
+    (concat([[0xff, 0xfe], "n\0a\0"]), 1),  // UTF-16
+  )
+  expect decode("pets.csv", bytes) fails Mistake { file: "pets.csv", line: some(n), .. }
+    and n == number
+}
+
+test "any bytes are read as they are, or blamed on a line" (bytes: List<u8>) {
+  text = decode("pets.csv", bytes) catch mistake {
+    expect mistake.line is some(line) and 1 <= line <= bytes.count(byte => byte == '\n') + 1
+    return
+  }
+
+  expect text.bytes == bytes
+}
