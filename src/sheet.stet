@@ -13,6 +13,7 @@ pub Mistake is Shown {
 
 pub type Row { file: Text, line: Int, cells: Map<Text, Text> }
 
+const separators: List<csv.Separator> = [',', ';', '\t', '|']
 const line_breaks = ascii_set("\r\n")
 const open_quote = "a quote isn't closed on this line"
 
@@ -26,7 +27,7 @@ pub fn decode(file: Str, bytes: [u8]) -> Text {
 
 // The first row has to name each of `columns`, and may name others.
 pub fn rows(file: Str, text: Str, columns: [Str]) -> List<Row> {
-  lines = filled_lines(file, text)
+  lines = filled_lines(file, text, separator_of(text, columns))
   (header_line, header) = lines.first() else fail Mistake { file, message: "it's empty" }
   names = header.map(name => unicode.name_key(name))
   for column in columns {
@@ -50,9 +51,18 @@ pub fn rows(file: Str, text: Str, columns: [Str]) -> List<Row> {
   })
 }
 
+// The separator that sets the most of `columns` apart in the headings. The other rows have no say,
+// or a mistake in them could be blamed on the headings.
+fn separator_of(text: Str, columns: [Str]) -> csv.Separator {
+  filled = text.lines().first_where(line => line.bytes.any(byte => byte.is_letter())) else ""
+  headings = filled.replace(`"`, "")
+  separators.max_by(separator => {
+    headings.split(separator).list().count(name => columns.has(unicode.name_key(name)))
+  }) else panic("there are separators")
+}
+
 // Each row that isn't blank, with its line number.
-fn filled_lines(file: Str, text: Str) -> List<(Int, List<Text>)> {
-  separator = csv.guess_separator(text)
+fn filled_lines(file: Str, text: Str, separator: csv.Separator) -> List<(Int, List<Text>)> {
   strict =
     csv.repair(text, separator, csv.Leniency { quotes: :allow_bare, trim_around_quotes: true })
   var reader = csv.reader(strict, separator), lines = List<(Int, List<Text>)>()

@@ -72,3 +72,40 @@ test "any bytes are read as they are, or blamed on a line" (bytes: List<u8>) {
 
   expect text.bytes == bytes
 }
+
+test "the headings alone decide the separator" {
+  expect pets("name,\tnote,\tage\nRex,\tshy,\t3") == [("Rex", "shy")]
+  expect pets(";\n\"name\";\"why, or not\";note\nRex;a, b, c;shy") == [("Rex", "shy")]
+  expect rows("pets.csv", "name,note\nRex;shy\nTom;big", ["name", "note"]).map(row => row.line)
+    == [2, 3]
+}
+
+table Stroke | typed: Str {
+  word       | "x"
+  space      | " "
+  comma      | ","
+  quote      | `"`
+  semicolon  | ";"
+  new_row    | "\nrow,"
+  crlf_row   | "\r\nrow,"
+  blank_line | "\n\nrow,"
+}
+
+// Every line that isn't blank begins with "row,", and there are headings for all that follows.
+test "whatever is typed, each row is read from its own line, or one is blamed" (
+  typing: List<Stroke>,
+) {
+  headings = "name" + ",other".repeat(typing.size + 1)
+  text = "{headings}\nrow," + typing.map(stroke => stroke.typed).join("")
+  var filled = List<Int>()
+  for position, line in text.lines() {
+    if line.starts_with("row,") { filled.push(position + 1) }
+  }
+
+  read = rows("pets.csv", text, ["name"]) catch mistake {
+    expect mistake.line is some(line) and filled.has(line) and text.lines()[line - 1].has('"')
+    return
+  }
+
+  expect read.map(row => row.line) == filled
+}
