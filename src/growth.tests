@@ -39,3 +39,15 @@ test "each day lies on the line between the figures around it" (spurts: Spurts) 
     start += gap
   }
 }
+
+test "a run of days that skips, repeats or shrinks isn't a forecast" {
+  first = day("2028-02-28", 60)
+  expect Forecast.of([first, day("2028-02-29", each(60, 61))]) is not none
+  next = each(day("2028-03-01", 61), first, day("2028-02-27", 60), day("2028-02-29", 59))
+  expect Forecast.of([first, next]) is none
+}
+
+test "an estimate may run to the end of the calendar" {
+  days = forecast([day("9990-01-01", 0), day("9999-12-31", 250)], date("9999-12-30"))
+  expect days?.size == 2 and days?.last() == day("9999-12-31", 250)
+}
