@@ -1,4 +1,6 @@
 // How the garments that suit a month compare with what the parents want.
+part proofs/supply
+
 import time { Date, YearMonth }
 import ./garment { Garment, total }
 import ./growth { Day, Forecast }
@@ -24,12 +26,38 @@ pub data Supply {
   lean_day: LeanDay?,  // the month's worst day, if that's worse than the shortage says
 }
 
+// No day is dropped, repeated or moved, and each month has all the days that bear its name.
+pub spec fn are_months_of(months: [Month], days: [Day]) -> Bool {
+  months.flat_map(month => month.days) == days and every month in months {
+    every day: Day {
+      month.days.has(day) == (days.has(day) and day.date.year_month() == month.name())
+    }
+  }
+}
+
 pub fn months(days: Forecast) -> List<Month> {
-  claim every month in result {
-    every day in month.days { days.has(day) }
+  claim are_months_of(result, days)
+
+  runs = days.chunks_by(day => day.date.year_month())
+  proof forecast_is_in_month_order(days)
+  proof runs_are_whole_months(days)
+  prove runs.flat_map(run => run) == days
+  prove every run in runs {
+    every day in run {
+      days.has(day) and day.date.year_month() == run[0].date.year_month()
+    }
   }
 
-  days.chunks_by(day => day.date.year_month()).map(run => Month { days: run })
+  prove every run in runs {
+    every day in days {
+      if day.date.year_month() == run[0].date.year_month() { run.has(day) }
+    }
+  }
+
+  split = runs.map(run => Month { days: run })
+  proof months_join_as_their_runs(split, days.chunks_by(day => day.date.year_month()))
+  prove split.flat_map(month => month.days) == days
+  split
 }
 
 pub fn Month.name(self) -> YearMonth { @days[0].date.year_month() }
