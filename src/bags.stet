@@ -9,8 +9,21 @@ pub data Bag { name: Text, items: List<Item> }
 // A bag, by its position, and the first day on which something in it can be worn.
 pub data Opening { bag: Size, date: Date }
 
+// Every item is in the one bag that has its name, and no bag has anything else.
+pub spec fn are_bags_of(bags: [Bag], items: [Item]) -> Bool {
+  bags.all_distinct(bag => bag.name)
+    and (every item in items {
+      any bag in bags { bag.name == item.garment.bag }
+    })
+    and every bag in bags {
+      bag.items.size > 0 and bag.items == items.filter(item => item.garment.bag == bag.name)
+    }
+}
+
 // The bags come in the order in which the parents first listed them.
 pub fn pack(items: [Item]) -> List<Bag> {
+  claim are_bags_of(result, items)
+
   items.group_by(item => copy item.garment.bag).map((name, inside) => Bag { name, items: inside })
 }
 

@@ -68,6 +68,25 @@ pub fn Month.is_suited_by(self, garment: Garment) -> Bool {
   @days.any(day => garment.suits(day))
 }
 
+// How many garments of a kind suit this day.
+pub spec fn wearable(kind: Str, garments: [Garment], day: Day) -> Int {
+  garments.sum(one => if one.kind == kind and one.suits(day) { one.count } else { 0 })
+}
+
+// There's a warning just if some day is worse than the shortage says, and it gives the worst.
+pub spec fn Month.warns_rightly(self, supply: Supply, garments: [Garment]) -> Bool {
+  enough = min(supply.wanted, supply.suitable)
+  fewest = supply.lean_day?.count else enough
+  (every day in @days { wearable(supply.kind, garments, day) >= fewest })
+    and if supply.lean_day is some(lean) {
+      lean.count < enough and any day in @days {
+        day.date == lean.date and wearable(supply.kind, garments, day) == lean.count
+      }
+    } else {
+      true
+    }
+}
+
 pub fn Month.supply(self, kind: Str, garments: [Garment], wants: [Want]) -> Supply {
   spec asked = wants.filter(want => want.kind == kind and want.season.months.has(@name().month))
   claim result.wanted == (asked.first()?.count else 0)
@@ -80,12 +99,20 @@ pub fn Month.supply(self, kind: Str, garments: [Garment], wants: [Want]) -> Supp
     want.kind == kind and want.season.has(@name().month) and result.shortage <= want.count
   }
 
+  claim result.kind == kind and @warns_rightly(result, garments)
+
+  // With no shortage and no warning, there's no day on which they have too few.
+  claim if result.shortage == 0 and result.lean_day is none {
+    every day in @days { wearable(kind, garments, day) >= result.wanted }
+  }
+
   calendar_month = @name().month
   wanted =
     wants.first_where(want => want.kind == kind and want.season.has(calendar_month))?.count else 0
   suiting = garments.filter(one => one.kind == kind and @is_suited_by(one))
   suitable = total(suiting)
   leanest = @leanest_day(suiting)
+  prove every day in @days { count_on(day, suiting) == wearable(kind, garments, day) }
   Supply {
     kind,
     wanted,
@@ -97,6 +124,11 @@ pub fn Month.supply(self, kind: Str, garments: [Garment], wants: [Want]) -> Supp
 
 // The earliest of the days on which the fewest garments suit.
 fn Month.leanest_day(self, garments: [Garment]) -> LeanDay {
+  claim every day in @days { result.count <= count_on(day, garments) }
+  claim any day in @days {
+    day.date == result.date and count_on(day, garments) == result.count
+  }
+
   @days
       .map(day => LeanDay { date: day.date, count: count_on(day, garments) })
       .min_by(lean => lean.count)
