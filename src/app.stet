@@ -28,7 +28,7 @@ pub fn App.load(folder: Folder) -> App {
   App { folder, opened: folder.read_opened(plan), plan: Frozen.of(plan) }
 }
 
-pub fn App.next_opening(self) -> Opening? { bags.next_opening(@plan.bags, @opened) }
+pub fn App.next_opening(self) -> Opening? { @plan.next_opening(@opened) }
 
 // The page of bags starts at the one to open next.
 pub fn App.go_to(edit self, page: Page) {

@@ -82,7 +82,7 @@ test "each month's shortage matches the model" (pieces: List<Piece>, today: Age,
 
 test "the next bag matches the model" (pieces: List<Piece>, today: Age, opened: Name) {
   plan = planned(pieces, today)
-  next = bags.next_opening(plan.bags, Set.of(["{opened.name}"]))
+  next = plan.next_opening(Set.of(["{opened.name}"]))
   closed = pieces.filter(piece => piece.bag != opened)
   for age in today..=last_age {
     needed = closed.filter(piece => piece.is_worn(age)).map(piece => piece.bag)

@@ -12,7 +12,7 @@ pub data Section { title: Text, entries: List<Entry>, if_empty: Text }
 
 pub fn open_next(plan: Plan, opened: Set<Text>) -> Section {
   var entries = List<Entry>()
-  if bags.next_opening(plan.bags, opened) is some(next) {
+  if plan.next_opening(opened) is some(next) {
     bag = plan.bags[next.bag]
     first = bag.items.filter(item => item.first_wear() == next.date).map(item => item.garment)
     line = "needed {words.starting(next.date, plan.today)}, for {tally(first)}"
