@@ -24,24 +24,49 @@ type Spellings { by_key: Map<Text, Text> = Map() }
 
 fn Spellings.settle(edit self, name: Str) -> Text { @by_key.get_or_insert(name_key(name), name) }
 
+// No two rows give a count for the same kind in the same month.
+spec fn are_unambiguous(wants: [Want]) -> Bool {
+  every j in 0..wants.size {
+    every i in 0..j {
+      wants[i].kind != wants[j].kind
+        or every month in wants[i].season.months { not wants[j].season.months.has(month) }
+    }
+  }
+}
+
 pub fn parse(sources: Sources) -> Lists {
+  claim if succeeds { are_unambiguous(result.wants) }
+
   seasons = parse_seasons(sources.seasons)
   var kinds = Spellings {}
   wants = parse_wants(sources.wanted, seasons, edit kinds)
-  garments = parse_garments(sources.garments, parse_sizes(sources.sizes), seasons, edit kinds)
+  sizes = parse_sizes(sources.sizes)
+  rows = sheet.rows("garments.csv", sources.garments, [
+    "bag", "kind", "count", "maker", "label", "season",
+  ])
+  garments = parse_garments(rows, sizes, seasons, edit kinds)
   Lists { garments, estimate: parse_estimate(sources.growth), wants }
 }
 
+spec fn is_sized(one: Garment, row: Row, sizes: Sizes) -> Bool {
+  row.optional("maker") == one.maker
+    and row.optional("label") == one.label
+    and sizes.get((name_key(one.maker), name_key(one.label))) == one.range
+}
+
 fn parse_garments(
-  text: Str,
+  rows: [Row],
   sizes: Sizes,
   seasons: Seasons,
   edit kinds: Spellings,
 ) -> List<Garment> {
+  // Each row is a garment, with the range that its own maker gives for its label.
+  claim if succeeds {
+    result.size == rows.size and every i, one in result { is_sized(one, rows[i], sizes) }
+  }
+
   var bags = Spellings {}, garments = List<Garment>()
-  for row in sheet.rows("garments.csv", text, [
-    "bag", "kind", "count", "maker", "label", "season",
-  ]) {
+  for row in rows {
     maker = row.required("maker")
     label = row.required("label")
     range = sizes.get((name_key(maker), name_key(label)))
@@ -119,6 +144,8 @@ fn parse_seasons(text: Str) -> Seasons {
 }
 
 fn parse_wants(text: Str, seasons: Seasons, edit kinds: Spellings) -> List<Want> {
+  claim if succeeds { are_unambiguous(result) }
+
   var wants = List<Want>()
   for row in sheet.rows("wanted.csv", text, ["kind", "count", "season"]) {
     count = WantedCount.of(number_in(row, "count"))
