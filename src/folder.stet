@@ -36,6 +36,9 @@ pub fn Folder.read_opened(self, plan: Plan) -> Set<Text> {
 
 // Changes just this bag's line, since the other parent may be marking bags too.
 pub fn Folder.mark(self, bag: Str, is_opened: Bool) {
+  claim never uses files except [io.update]
+  claim before io.update(path, _, _, _) { path == @opened_file() }
+
   io.update(@opened_file(), had => {
     text = sheet.decode("opened.txt", had else [])
     var kept = ""

@@ -48,3 +48,8 @@ play([("", "Still needed"), ("m", "What suits"), ("k", "Suitable"), ("bo", "Open
 
 # The next run remembers the bag that was opened.
 assert "Tom and Ana  needed now" in subprocess.check_output([*COMMAND, "--print"]).decode()
+
+# Nothing was written but opened.txt.
+assert sorted(os.listdir("baby")) == sorted(["opened.txt", *(s.name for s in example.glob("*.csv"))])
+for sheet in example.glob("*.csv"):
+    assert pathlib.Path("baby", sheet.name).read_bytes() == sheet.read_bytes(), sheet.name
