@@ -1,0 +1,240 @@
+// A generated family, its lists as CSV, and what SPEC.md and NOTES.md say should follow from them.
+// This calls none of the program's rules.
+import time { Date }
+import ./fixtures { date, plan_on }
+import ./lists { Sources }
+import ./plan { Plan }
+
+pub type Name = a | b | c
+type Few = Int where 1 <= it <= 6
+type Wanted = Int where 0 <= it <= 9
+type Percent = Int where -10 <= it <= 110
+type Nudge = Int where -1 <= it <= 1
+type Days = Int where 1 <= it <= 150
+type Gain = Int where 0 <= it <= 900  // in hundredths of a centimeter
+type Spurts = List<(Days, Gain)> where 1 <= it.size <= 5
+
+pub data Spell { first: time.Month, months: time.Month }
+
+// One end of a maker's range. It's placed by the baby's growth, so that it often matters.
+pub type End =
+  | at_figure(u8, Nudge)  // on one of the estimate's lengths, or 0.01 cm from it
+  | in_cm(Percent)        // some of the way from the first of those to the last
+  | in_inches(Percent)
+
+pub data Piece {
+  bag: Name,
+  kind: Name,
+  count: Few,
+  ends: (End, End),
+  season: Spell,
+  other_season: Spell?,
+}
+
+pub data Wish { kind: Name, count: Wanted, season: Spell }
+
+pub data Family {
+  birth: u8,  // in steps of three days, so that it comes in any month, and near a leap day too
+  spurts: Spurts,
+  today: Percent,  // of the way through the estimate
+  pieces: List<Piece>,
+  wishes: List<Wish>,
+  opened: List<Name>,
+}
+
+// A length, in micrometers and as it's typed.
+data Measure { exact: Int, typed: Text }
+
+fn measure(hundredths: Int, unit: Str) -> Measure {
+  Measure {
+    exact: hundredths * if unit == "in" { 254 } else { 100 },
+    typed: "{hundredths / 100}.{(hundredths % 100).zero_pad(2)} {unit}",
+  }
+}
+
+fn Spell.has(self, on: Date) -> Bool { (on.month - @first).floor_mod(12) < @months }
+
+fn Spell.typed(self) -> Text { "{@first},{(@first + @months - 2) % 12 + 1}" }
+
+fn Spell.meets(self, other: Spell) -> Bool {
+  (other.first - @first).floor_mod(12) < @months
+    or (@first - other.first).floor_mod(12) < other.months
+}
+
+fn Family.date_at(self, age: Int) -> Date {
+  date("2027-01-01").plus_days(3 * Int(@birth) + age) else panic("it's only years away")
+}
+
+// The estimate's figure after this many spurts: an age, and a length in hundredths of a centimeter.
+fn Family.figure(self, spurts: Int) -> (Int, Int) {
+  (@spurts[..spurts].sum(spurt => spurt.0), 5000 + @spurts[..spurts].sum(spurt => spurt.1))
+}
+
+fn Family.length_at(self, age: Int) -> Int {
+  var length = 500_000, left = age
+  for (days, gain) in @spurts {
+    length += 100 * gain * min(left, days) / days
+    left -= min(left, days)
+  }
+
+  length
+}
+
+fn Family.measure(self, end: End) -> Measure {
+  growth = @figure(@spurts.size).1 - 5000
+  match end {
+    :at_figure(which, nudge) => measure(@figure(which % (@spurts.size + 1)).1 + nudge, "cm")
+    :in_cm(percent) => measure(5000 + growth * percent / 100, "cm")
+    :in_inches(percent) => measure((5000 + growth * percent / 100) * 100 / 254, "in")
+  }
+}
+
+// If both ends are the same, the size is "up to" that length.
+fn Family.range(self, piece: Piece) -> (Measure, Measure) {
+  (one, other) = (@measure(piece.ends.0), @measure(piece.ends.1))
+  if one.exact == other.exact { return (Measure { exact: 0, typed: "" }, one) }
+  if one.exact < other.exact { (one, other) } else { (other, one) }
+}
+
+// The wishes that can be listed, since two for one kind can't share a month.
+fn Family.listed_wishes(self) -> List<Wish> {
+  var listed = List<Wish>()
+  for wish in @wishes {
+    if not listed.any(other => other.kind == wish.kind and other.season.meets(wish.season)) {
+      listed.push(wish)
+    }
+  }
+
+  listed
+}
+
+// Makers share their labels, and each pair of the two has a range of its own.
+fn maker_and_label(position: Int) -> (Text, Text) { ("m{position / 3}", "{position % 3}m") }
+
+fn Family.sources(self) -> Sources {
+  var sources = Sources {
+    garments: "bag,kind,count,maker,label,season\n",
+    sizes: "maker,label,from,to\n",
+    growth: "date,length\n",
+    seasons: "season,from,to\n",
+    wanted: "kind,count,season\n",
+  }
+
+  for spurts in reverse 0..@spurts.size + 1 {
+    (age, length) = @figure(spurts)
+    sources.growth += "{@date_at(age)},{measure(length, "cm").typed}\n"
+  }
+
+  for i, piece in @pieces {
+    (maker, label) = maker_and_label(i)
+    (from, to) = @range(piece)
+    sources.sizes += "{maker},{label},{from.typed},{to.typed}\n"
+    sources.seasons += "s{i},{piece.season.typed()}\n"
+    if piece.other_season is some(other) { sources.seasons += "t{i},{other.typed()}\n" }
+    season = if piece.other_season is none { "s{i}" } else { "s{i}+t{i}" }
+    sources.garments += "{piece.bag.name},{piece.kind.name},{piece.count},{maker},{label},{season}\n"
+  }
+
+  for i, wish in @listed_wishes() {
+    sources.seasons += "w{i},{wish.season.typed()}\n"
+    sources.wanted += "{wish.kind.name},{wish.count},w{i}\n"
+  }
+
+  sources
+}
+
+fn Family.age_today(self) -> Int { @figure(@spurts.size).0 * min(@today, 100) / 100 }
+
+pub fn Family.opened_bags(self) -> Set<Text> { Set.of(@opened.map(bag => "{bag.name}")) }
+
+// What the program makes of this family's lists.
+pub fn Family.plan(self) -> Plan { plan_on("{@date_at(@age_today())}", @sources()) }
+
+// A row of garments.csv, with the remaining dates on which it can be worn.
+pub data Row { piece: Piece, size: Text, worn: Set<Date>, verdict: Verdict }
+
+pub type Verdict = wear | keep | outgrown | wrong_season
+
+// One kind in one month. `warning` has the leanest day, and how many suit it.
+pub data Counts { kind: Name, wanted: Int, suitable: Int, short: Int, warning: (Date, Int)? }
+
+pub data Model {
+  today: Date,
+  dates: List<Date>,
+  rows: List<Row>,
+  wishes: List<Wish>,
+  opened: List<Name>,
+}
+
+pub fn Family.model(self) -> Model {
+  last_age = @figure(@spurts.size).0
+  var days = List<(Date, Int)>(), rows = List<Row>()
+  for age in max(@age_today(), 0)..=last_age { days.push((@date_at(age), @length_at(age))) }
+  for i, piece in @pieces {
+    (from, to) = @range(piece)
+    fitting = days.filter(day => from.exact <= day.1 <= to.exact).map(day => day.0)
+    worn = fitting.filter(on => piece.season.has(on) or (piece.other_season?.has(on) else false))
+    verdict: Verdict = if not worn.is_empty() {
+      :wear
+    } else if @length_at(last_age) <= to.exact {
+      :keep
+    } else if fitting.is_empty() {
+      :outgrown
+    } else {
+      :wrong_season
+    }
+
+    (maker, label) = maker_and_label(i)
+    rows.push(Row { piece, size: "{maker} {label}", worn: Set.of(worn), verdict })
+  }
+
+  Model {
+    today: @date_at(@age_today()),
+    dates: days.map(day => day.0),
+    rows,
+    wishes: @listed_wishes(),
+    opened: @opened,
+  }
+}
+
+pub fn Model.bags(self) -> List<Name> { Set.of(@rows.map(row => row.piece.bag)).keys() }
+
+pub fn Model.kinds(self) -> List<Name> {
+  Set.of(@wishes.map(wish => wish.kind) + @rows.map(row => row.piece.kind)).keys()
+}
+
+// The remaining dates of each month.
+pub fn Model.months(self) -> List<List<Date>> {
+  var months = List<List<Date>>()
+  for on in @dates {
+    if months.is_empty() or on.day == 1 { months.push([]) }
+    months[months.size - 1].push(on)
+  }
+
+  months
+}
+
+pub fn Model.counts(self, kind: Name, month: [Date]) -> Counts {
+  wanted =
+    @wishes.filter(wish => wish.kind == kind and wish.season.has(month[0])).sum(wish => wish.count)
+  rows = @rows.filter(row => row.piece.kind == kind and month.any(on => row.worn.has(on)))
+  suitable = rows.sum(row => row.piece.count)
+  var warning: (Date, Int)? = none, fewest = min(wanted, suitable)
+  for on in month {
+    count = rows.sum(row => if row.worn.has(on) { row.piece.count } else { 0 })
+    if count < fewest { (warning, fewest) = ((on, count), count) }
+  }
+
+  Counts { kind, wanted, suitable, short: max(wanted - suitable, 0), warning }
+}
+
+pub fn Model.next_bag(self) -> (Name, Date)? {
+  closed = @bags().filter(bag => not @opened.has(bag))
+  for on in @dates {
+    for bag in closed {
+      if @rows.any(row => row.piece.bag == bag and row.worn.has(on)) { return (bag, on) }
+    }
+  }
+
+  none
+}
