@@ -238,3 +238,71 @@ pub fn Model.next_bag(self) -> (Name, Date)? {
 
   none
 }
+
+const month_names = "JanFebMarAprMayJunJulAugSepOctNovDec"
+
+pub fn month_of(on: Date) -> Text { month_names[on.month * 3 - 3..on.month * 3] }
+
+pub fn written(on: Date) -> Text { "{on.day} {month_of(on)} {on.year}" }
+
+pub fn Model.starting(self, on: Date) -> Text {
+  if on == @today { "now" } else { "from {written(on)}" }
+}
+
+pub fn Row.description(self) -> Text { "{@piece.count} × {@piece.kind.name}" }
+
+pub fn Model.verdict(self, row: Row) -> Text {
+  match row.verdict {
+    :wear => @starting(row.worn.keys()[0])
+    :keep => "keep for later"
+    :outgrown => "outgrown"
+    :wrong_season => "wrong season"
+  }
+}
+
+// Each of the three answers is a list of headings, with the lines that go under each.
+pub type Answer = List<(Text, List<Text>)>
+
+pub fn Model.open_next(self) -> Answer {
+  (bag, on) = @next_bag() else return []
+  var counts = Map<Name, Int>()
+  for row in @rows {
+    if row.piece.bag == bag and row.worn.has(on) {
+      counts.get_or_insert(row.piece.kind, 0) += row.piece.count
+    }
+  }
+
+  tally = counts.map((kind, count) => "{count} × {kind.name}").join(", ")
+  [("{bag.name}", ["needed {@starting(on)}, for {tally}"])]
+}
+
+pub fn Model.still_needed(self) -> Answer {
+  var answer: Answer = []
+  for month in @months() {
+    var shortages = List<Text>(), warnings = List<Text>()
+    for kind in @kinds() {
+      counts = @counts(kind, month)
+      if counts.short > 0 { shortages.push("{counts.short} × {kind.name}") }
+      (on, left) = counts.warning else continue
+      amount = if left == 0 { "no" } else { "only {left} ×" }
+      warnings.push("({amount} {kind.name} on {on.day} {month_of(on)})")
+    }
+
+    lines = shortages + warnings
+    if not lines.is_empty() { answer.push(("{month_of(month[0])} {month[0].year}", lines)) }
+  }
+
+  answer
+}
+
+pub fn Model.pass_along(self) -> Answer {
+  var answer: Answer = []
+  for bag in @bags() {
+    lines = @rows
+      .filter(row => row.piece.bag == bag and row.verdict is :outgrown | :wrong_season)
+      .map(row => "{row.description()} ({row.size}): {@verdict(row)}")
+    if not lines.is_empty() { answer.push(("{bag.name}", lines)) }
+  }
+
+  answer
+}

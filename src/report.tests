@@ -1,4 +1,5 @@
 import ./fixtures { no_bags, plan_on, three_bags }
+import ./model { Answer, Family, written }
 
 test "the report gives the next bag, the shortages and what to pass along" {
   expected = """
@@ -47,4 +48,24 @@ test "an empty section says so" {
 
     """
   expect text(plan_on("2027-02-20", no_bags()), Set()) == expected
+}
+
+// The model's headings in one answer are all of one width.
+fn printed(title: Str, answer: Answer, if_empty: Str) -> Text {
+  if answer.is_empty() { return "\n{title}\n  {if_empty}\n" }
+  entries = answer.map(((heading, lines)) => {
+    "  {heading}  " + lines.join("\n" + " ".repeat(heading.size + 4))
+  })
+
+  "\n{title}\n{entries.join("\n")}\n"
+}
+
+test "the printed plan says what the model works out, word for word" (family: Family) {
+  model = family.model()
+  end = written(model.dates[model.dates.size - 1])
+  expect text(family.plan(), family.opened_bags())
+    == "Baby clothes from {written(model.today)} to {end}\n"
+      + printed("Open next", model.open_next(), "No unopened bag has anything to wear by {end}.")
+      + printed("Still needed", model.still_needed(), "Nothing, up to {end}.")
+      + printed("Pass along", model.pass_along(), "Nothing yet.")
 }
