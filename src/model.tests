@@ -150,8 +150,8 @@ pub fn Family.opened_bags(self) -> Set<Text> { Set.of(@opened.map(bag => "{bag.n
 // What the program makes of this family's lists.
 pub fn Family.plan(self) -> Plan { plan_on("{@date_at(@age_today())}", @sources()) }
 
-// A row of garments.csv, with the remaining dates on which it can be worn.
-pub data Row { piece: Piece, size: Text, worn: Set<Date>, verdict: Verdict }
+// A row of garments.csv, with the remaining dates on which it fits and on which it can be worn.
+pub data Row { piece: Piece, size: Text, fitting: Set<Date>, worn: Set<Date>, verdict: Verdict }
 
 pub type Verdict = wear | keep | outgrown | wrong_season
 
@@ -185,7 +185,13 @@ pub fn Family.model(self) -> Model {
     }
 
     (maker, label) = maker_and_label(i)
-    rows.push(Row { piece, size: "{maker} {label}", worn: Set.of(worn), verdict })
+    rows.push(Row {
+      piece,
+      size: "{maker} {label}",
+      fitting: Set.of(fitting),
+      worn: Set.of(worn),
+      verdict,
+    })
   }
 
   Model {

@@ -1,6 +1,7 @@
 // A Session runs the view with no terminal.
 import io
 import ./fixtures { baby_folder, disk_with, no_bags, plan_on, three_bags }
+import ./model { Family, Model, Row, month_of }
 
 const down = "\x1b[B"
 const right = "\x1b[C"
@@ -132,4 +133,77 @@ test "after a mistake, the last good plan stays on the screen" {
   screen = press(edit app, "r")
   expect screen.contains("Not reloaded: growth.csv, line 2: ")
     and screen.contains("Ann, needed now")
+}
+
+// A family's screen after these keys, with room for every month and every garment.
+fn family_screen(family: Family, keys: Str) -> Text {
+  var app = App {
+    folder: baby_folder(),
+    plan: Frozen.of(family.plan()),
+    opened: family.opened_bags(),
+  }
+
+  var session = ui.Session.new((130, 24 + family.pieces.size))
+  session.send_keys(keys)
+  render(edit session, edit app)
+}
+
+// Checks that the table has these rows and no others, with timelines from the month at `first`.
+fn expect_garments(screen: Str, model: Model, rows: [Row], first: Size = 0) {
+  months = model.months()[first..].first_items(12).map(month => copy month)
+  expected = rows.map(row => {
+    timeline = months.map(month => {
+      if month.any(on => row.worn.has(on)) { return "■■" }
+      if month.any(on => row.fitting.has(on)) { "□□" } else { "··" }
+    })
+
+    "│ {row.description()} {row.piece.bag.name} {timeline.join("")} {model.verdict(row)} │"
+  })
+
+  shown = screen.lines().filter(line => line.contains(" × ")).map(line => "{line}")
+  expect shown.sorted() == expected.sorted()
+}
+
+test "a month's page shows what the model works out" (family: Family, choice: u8) {
+  model = family.model()
+  position = choice % model.months().size
+  month = model.months()[position]
+  screen = family_screen(family, "m{right.repeat(position)}")
+  for kind in model.kinds() {
+    counts = model.counts(kind, month)
+    var line = " {kind.name} {counts.suitable}/{counts.wanted}"
+    if counts.short > 0 { line += ", need {counts.short}" }
+    if counts.warning is some((on, count)) { line += " ({count} on {on.day} {month_of(on)})" }
+    expect screen.contains("{line} ") == (counts.wanted > 0)
+  }
+
+  suiting = model.rows.filter(row => month.any(on => row.worn.has(on)))
+  expect_garments(screen, model, suiting, position)
+}
+
+test "so does a kind's page" (family: Family) {
+  model = family.model()
+  for position, kind in model.kinds() {
+    screen = family_screen(family, "k{right.repeat(position)}")
+    months = model.months().map(month => model.counts(kind, month))
+    expect screen.contains("│ Wanted {months.map(one => "{one.wanted}").join(" ")} │")
+    expect screen.contains("│ Suitable {months.map(one => "{one.suitable}").join(" ")} │")
+    expect screen.contains("│ Short {months.map(one => "{one.short}").join(" ")} │")
+    expect_garments(screen, model, model.rows.filter(row => row.piece.kind == kind))
+  }
+}
+
+test "so does a bag's page" (family: Family) {
+  model = family.model()
+  for position, bag in model.bags() {
+    screen = family_screen(family, "b{left.repeat(2)}{right.repeat(position)}")
+    rows = model.rows.filter(row => row.piece.bag == bag)
+    to_wear = rows.filter(row => row.verdict == :wear).sum(row => row.piece.count)
+    to_keep = rows.filter(row => row.verdict == :keep).sum(row => row.piece.count)
+    to_pass = rows.sum(row => row.piece.count) - to_wear - to_keep
+    expect screen.contains("│ {to_wear} to wear, {to_keep} to keep for later, {to_pass} to pass")
+    expect screen.contains("Open this one next.") == (model.next_bag()?.0 == bag)
+    expect screen.contains("│ Opened.") == model.opened.has(bag)
+    expect_garments(screen, model, rows)
+  }
 }
