@@ -12,7 +12,6 @@ import ./words
 
 const supply_width = 36
 const min_table_rows = 10
-const month_column_width = 4
 
 pub fn month_page(edit app: App) {
   plan = copy app.plan
@@ -78,16 +77,19 @@ pub fn kind_page(edit app: App) {
 // A column for each of the months that there's room for.
 fn kind_counts(months: [MonthPlan], kind: Size) {
   headings = ["", "Wanted", "Suitable", "Short"]
+  counts = months.map(planned => planned.supplies[kind])
+  largest = counts.map(supply => max(supply.wanted, supply.suitable)).max() else 0
+  width = max("Jan".size, "{largest}".size) + 1
   ui.row(() => {
     ui.column(() => {
       for heading in headings { ui.label(heading) }
     })
 
     ui.with_size(height: :fixed(headings.size), (columns, _) => ui.row(() => {
-      for planned in months.first_items(columns / month_column_width) {
+      for planned in months.first_items(columns / width) {
         supply = planned.supplies[kind]
         name = words.short_month(planned.month.name().month)
-        ui.column(width: :fixed(month_column_width), () => {
+        ui.column(width: :fixed(width), () => {
           ui.label(name, style: styles.heading, align: :right)
           ui.label("{supply.wanted}", align: :right)
           ui.label("{supply.suitable}", align: :right)

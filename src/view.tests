@@ -2,6 +2,7 @@
 import io
 import ./fixtures { baby_folder, disk_with, no_bags, plan_on, three_bags }
 import ./model { Family, Model, Row, month_of }
+import ./lists
 
 const down = "\x1b[B"
 const right = "\x1b[C"
@@ -206,4 +207,12 @@ test "so does a bag's page" (family: Family) {
     expect screen.contains("│ Opened.") == model.opened.has(bag)
     expect_garments(screen, model, rows)
   }
+}
+
+test "the largest counts are shown whole, and apart" {
+  garments = "bag,kind,count,maker,label,season\n" + "Ann,bib,9999,Wren,newborn,any\n".repeat(2)
+  sources = lists.Sources { ..three_bags(), garments, wanted: "kind,count,season\nbib,9999,any" }
+  var app = App { folder: baby_folder(), plan: Frozen.of(plan_on("2027-02-20", sources)) }
+  screen = press(edit app, "k")
+  expect screen.contains("Wanted 9999 9999 9999 ") and screen.contains("Suitable 19998 19998 0 ")
 }
