@@ -50,3 +50,22 @@ test "a crash or a failing disk loses no earlier mark" {
   Disk.restart(Sim.below(9))
   expect opened() == ["Ann"] or opened() == ["Ann", "Bo"]
 }
+
+fn expect_mark_reads_back(name: Str) {
+  garments = "bag,kind,count,maker,label,season\n\"{name.replace(`"`, `""`)}\",bib,1,Wren,3m,any"
+  plan = plan_on("2027-02-20", lists.Sources { ..three_bags(), garments }) catch _ { return }
+  bag = plan.bags[0].name
+  baby_folder().mark(bag, true)
+  expect baby_folder().read_opened(plan).keys() == [bag]
+  baby_folder().mark(bag, false)
+  expect baby_folder().read_opened(plan).is_empty()
+}
+
+test "any bag that can be listed can be marked and unmarked" (name: Text) {
+  run_as_written()
+  expect_mark_reads_back(name)
+}
+
+test "so can one with accents, or with a byte-order mark from a pasted file" {
+  expect_mark_reads_back(each("Zoë", "ZOE\u{308}", "\u{feff}Ann"))
+}

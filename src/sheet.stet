@@ -89,9 +89,11 @@ fn joins_rows(cells: [Text], separator: csv.Separator) -> Bool {
   cells.join("{Char(separator)}").split_in(line_breaks).count(line => line.has(separator)) > 1
 }
 
-// Puts a cell on one line, and makes it safe to send to a terminal.
+// Puts a cell on one line, and makes it safe to send to a terminal. A byte-order mark, as left by
+// pasting files together, would make a name differ from one that looks the same.
 fn tidy(cell: Str) -> Text {
-  printf.replace_control_chars(unicode.trim(cell).words().list().join(" "))
+  visible = cell.replace("\u{feff}", "")
+  printf.replace_control_chars(unicode.trim(visible).words().list().join(" "))
 }
 
 // Returns none if the cell is blank.
