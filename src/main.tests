@@ -68,3 +68,11 @@ test "so does a file that's saved as Latin-1, with its line" {
   expect main() == 1
   expect Log.lines == ["nextbox: {file}, line 2: it isn't UTF-8, so save the file as UTF-8"]
 }
+
+// The simulated clock starts at 09:00 UTC on 1 March 2027.
+test "without --today, the plan starts on the local date" {
+  (zone, today) = each(("UTC", "1 Mar"), ("HST10", "28 Feb"))
+  Env.vars["TZ"] = zone
+  Env.arguments = ["baby", "--print"]
+  expect main() == 0 and Stdout.out.starts_with("Baby clothes from {today} 2027")
+}
