@@ -33,6 +33,11 @@ test "a bag that was outgrown unopened is passed along, and isn't next" {
   expect report.contains("Ann  3 × bodysuit (Wren newborn): outgrown\n")
 }
 
+test "the same day of a later month isn't now" {
+  report = text(plan_on("2027-02-02", three_bags()), Set.of(["Ann"]))
+  expect report.contains("Bo  needed from 2 Mar 2027, for 4 × bodysuit\n")
+}
+
 test "an empty section says so" {
   expected = """
     Baby clothes from 20 Feb 2027 to 28 Oct 2027
