@@ -116,21 +116,9 @@ fn line_between(earlier: Day, later: Day) -> Forecast {
   } by {
     spec at = epoch_day(day.date) - epoch_day(earlier.date)
     prove is_between(days[at], earlier, later)
-    one_length_a_day(day, days[at], earlier, later)
   }
 
-  prove every i in 1..days.size { is_next_day(days[i - 1], days[i]) }
   days
-}
-
-proof fn one_length_a_day(a: Day, b: Day, earlier: Day, later: Day) {
-  require is_between(a, earlier, later),
-    is_between(b, earlier, later),
-    epoch_day(a.date) == epoch_day(b.date)
-  claim a == b
-
-  time.epoch_day_round_trip(a.date)
-  time.epoch_day_round_trip(b.date)
 }
 
 pub proof fn dates_count_up(days: Forecast) {

@@ -119,7 +119,8 @@ pub fn Plan.new(lists: Lists, today: Date) -> Plan {
     every day in planned.month.days { days.has(day) }
   }
 
-  prove every item in items { is_advised(item, days) }
+  // The first suitable day in the forecast is also the earliest.
+  prove every item in items { is_advised(item, days) } by { growth.dates_count_up(days) }
   Plan { today, days, items, bags: bags.pack(items), kinds, months }
 }
 

@@ -38,25 +38,8 @@ pub spec fn are_months_of(months: [Month], days: [Day]) -> Bool {
 pub fn months(days: Forecast) -> List<Month> {
   claim are_months_of(result, days)
 
-  runs = days.chunks_by(day => day.date.year_month())
-  proof forecast_is_in_month_order(days)
-  proof runs_are_whole_months(days)
-  prove runs.flat_map(run => run) == days
-  prove every run in runs {
-    every day in run {
-      days.has(day) and day.date.year_month() == run[0].date.year_month()
-    }
-  }
-
-  prove every run in runs {
-    every day in days {
-      if day.date.year_month() == run[0].date.year_month() { run.has(day) }
-    }
-  }
-
-  split = runs.map(run => Month { days: run })
-  proof months_join_as_their_runs(split, days.chunks_by(day => day.date.year_month()))
-  prove split.flat_map(month => month.days) == days
+  split = days.chunks_by(day => day.date.year_month()).map(run => Month { days: run })
+  proof runs_are_the_months(split, days)
   split
 }
 

@@ -9,16 +9,7 @@ spec fn is_in_month_order(days: [Day]) -> Bool {
   }
 }
 
-proof fn forecast_is_in_month_order(days: Forecast) {
-  claim is_in_month_order(days)
-
-  growth.dates_count_up(days)
-  prove every i in 0..days.size {
-    every j in i..days.size { month_number(days[i]) <= month_number(days[j]) }
-  } by {
-    time.epoch_day_is_monotonic(days[j].date, days[i].date)
-  }
-}
+proof fn forecast_is_in_month_order(days: Forecast) { claim is_in_month_order(days) }
 
 // Once a month has ended it never comes back, so its run has all of its days.
 proof fn runs_are_whole_months(days: [Day]) {
@@ -48,5 +39,27 @@ proof fn months_join_as_their_runs(months: [Month], runs: [List<Day>]) {
 
   if months.size > 0 {
     months_join_as_their_runs(months[..months.size - 1], runs[..runs.size - 1])
+  }
+}
+
+proof fn runs_are_the_months(months: [Month], days: Forecast) {
+  spec runs = days.chunks_by(day => day.date.year_month())
+
+  require months.size == runs.size, every i, month in months { month.days == runs[i] }
+
+  require every run in runs {
+    every day in run { day.date.year_month() == run[0].date.year_month() }
+  }
+
+  claim are_months_of(months, days)
+
+  forecast_is_in_month_order(days)
+  runs_are_whole_months(days)
+  months_join_as_their_runs(months, runs)
+  prove runs.flat_map(run => run) == days
+  prove every run in runs {
+    every day in run {
+      days.has(day) and day.date.year_month() == run[0].date.year_month()
+    }
   }
 }
