@@ -67,13 +67,6 @@ pub fn forecast(estimate: Estimate, today: Date) -> Forecast? {
   past = max(today.day_number() - days[0].date.day_number(), 0)
   if past >= days.size { return none }
   proof dates_count_up(days)
-  prove every day: Day {
-    days[past..].has(day) == (epoch_day(day.date) >= epoch_day(today) and days.has(day))
-  } by {
-    if days.find(day) is some(at) {
-      prove if at >= past { days[past..][at - past] == day }
-    }
-  }
 
   copy days[past..]
 }

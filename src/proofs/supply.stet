@@ -9,8 +9,6 @@ spec fn is_in_month_order(days: [Day]) -> Bool {
   }
 }
 
-proof fn forecast_is_in_month_order(days: Forecast) { claim is_in_month_order(days) }
-
 // Once a month has ended it never comes back, so its run has all of its days.
 proof fn runs_are_whole_months(days: [Day]) {
   require is_in_month_order(days)
@@ -53,10 +51,9 @@ proof fn runs_are_the_months(months: [Month], days: Forecast) {
 
   claim are_months_of(months, days)
 
-  forecast_is_in_month_order(days)
+  prove is_in_month_order(days)  // since a forecast's dates count up
   runs_are_whole_months(days)
   months_join_as_their_runs(months, runs)
-  prove runs.flat_map(run => run) == days
   prove every run in runs {
     every day in run {
       days.has(day) and day.date.year_month() == run[0].date.year_month()
