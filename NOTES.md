@@ -13,6 +13,9 @@
   and where it lives, so the parents list them too.
 - **Which bag is "next"?** The unopened one with something to wear soonest, whether or not that kind
   of garment is short. The parents mark bags as opened.
+- **Is a quoted cell that runs over several lines one row, or a stray quote?** CSV can't say. So that
+  no row is skipped, it's refused if more than one of the row's lines has a separator. That also
+  refuses a real note with a comma on its second line, which then has to be put on one line.
 
 ## Rules that must always hold
 1. Whether a garment fits depends on its maker's length range, and never on the age on its label.
@@ -35,10 +38,12 @@
   count is at most 9999. Lengths are always shown in centimeters.
 - Rows of growth.csv may come in any order, but it needs two dates, none twice, and the baby can't
   shrink. An estimate that ended before today is refused.
-- Lists may be separated by commas, semicolons or tabs. Other columns and blank rows are ignored.
+- Lists may be separated by commas, semicolons, tabs or bars, as their headings are. Other columns,
+  blank rows and byte-order marks are ignored.
 - Files have to be UTF-8. Any other is refused, at its first line that isn't.
-- A quoted cell may have line breaks, but only one of its row's lines may have a separator. Two such
-  lines could be two rows, so they're refused as a quote that isn't closed.
+- A quote that's left open is blamed on the line where its row starts.
+- A mistake that's in no one line, such as an empty file or an estimate that has ended, is given by
+  its file alone.
 - Only the first mistake is reported. At the start it ends the program with exit code 1. On a
   reload, the last good plan stays.
 - Today is the local date when the lists were last loaded.

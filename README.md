@@ -34,7 +34,8 @@ for 80 by 24 or more.
 
 ## The lists
 
-They're five CSV files in one folder. The program writes only opened.txt, beside them.
+They're five CSV files in one folder, saved as UTF-8. The program writes only opened.txt, beside
+them.
 
 | File | Columns | Notes |
 |-|-|-|
@@ -53,16 +54,41 @@ isn't outgrown when your estimate ends is always kept.
 
 ## What's proved, and what's tested
 
-Proved, given each garment's length range and season, and the baby's length on each remaining day:
+Proved of the whole plan, given the garments, wanted counts and estimate as they were read:
 
+- The plan has every day from today, or from a later birth, to the end of your estimate, in order.
+  Each day's length is on the straight line between your figures, so the baby never shrinks. The
+  plan is refused only if the estimate has ended.
+- Each of those days is in exactly one month, each garment is in just its own bag, and every kind
+  that's wanted or listed is counted in every month.
 - A garment suits a day exactly when the length is in its range and the month is in its season. Its
-  label makes no difference.
+  label makes no difference. It's marked to wear from the first such day.
 - A garment is passed along exactly when it suits none of those days and is outgrown by the last.
-  Such a garment suits no month, so no month's count relies on it.
+  It couldn't be worn after that either, however the baby grows, and no month counts on it.
 - A month's shortage is the wanted count minus the garments that suit it, and never below zero.
-- The next bag is unopened, and nothing in another unopened bag can be worn sooner.
+- There's a warning exactly when some day is worse than the shortage says, and it gives a worst day.
+  So with no shortage and no warning, you have enough on every day of that month.
+- The next bag is unopened, and nothing in another unopened bag can be worn sooner. One is named
+  whenever an unopened bag has anything to wear.
 
-Only tested: reading the lists, looking up each maker's range, working out the daily lengths,
-grouping days into months and garments into bags, the warnings, saving opened bags (also with
-crashes and several writers), and all that's shown or printed. Whole plans are compared with an
-independent model on generated lists.
+Proved of reading the lists, once a file has been split into rows and the sizes have been read:
+
+- If the lists are accepted, each row of garments.csv is one garment, with the range that's listed
+  for its own maker and label, and no kind has two wanted counts for one month.
+
+The proofs are about calls that return, and only the forecast is proved never to crash.
+
+The lists are never changed. The compiler checks that only marking a bag writes to a file, and at
+run time any write but to opened.txt is denied. Also checked at run time: that the estimate which
+was read is in order, and that each month's days are an unbroken run.
+
+Only tested:
+
+- Splitting files into rows with none skipped, the file and line of a mistake, matching names, and
+  reading lengths, dates, counts and seasons.
+- Ties between bags or between worst days, and whether the reason for passing along is "outgrown"
+  or "wrong season".
+- Today's date, and saving opened bags, also with crashes and several writers.
+- All that's shown or printed. On generated lists, an independent model is compared with the plan,
+  with the printed plan word for word, and with the counts, timelines and advice on the month, kind
+  and bag pages. The rest of the screen is tested by examples.
