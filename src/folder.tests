@@ -16,6 +16,13 @@ test "marks ignore case, and a bag that's no longer listed keeps its line" {
   expect io.read_text("baby/opened.txt") == "Gran\ncy\nAnn\n"
 }
 
+test "a line that was pasted into opened.txt counts, and can be unmarked" {
+  io.save("baby/opened.txt", "Ann\n\u{feff}Bo\n")
+  expect opened() == ["Ann", "Bo"]
+  baby_folder().mark("Bo", false)
+  expect io.read_text("baby/opened.txt") == "Ann\n"
+}
+
 test "marking a bag leaves the lists alone" {
   before = copy Fs.files
   baby_folder().mark("Ann", true)

@@ -1,4 +1,5 @@
 import ./fixtures { no_bags, plan_on, three_bags }
+import ./lists
 import ./model { Answer, Family, written }
 
 test "the report gives the next bag, the shortages and what to pass along" {
@@ -73,4 +74,15 @@ test "the printed plan says what the model works out, word for word" (family: Fa
       + printed("Open next", model.open_next(), "No unopened bag has anything to wear by {end}.")
       + printed("Still needed", model.still_needed(), "Nothing, up to {end}.")
       + printed("Pass along", model.pass_along(), "Nothing yet.")
+}
+
+test "a kind that was pasted with a character that can't be seen isn't short" {
+  kind = each("warm\u{a0}hat", "warm hat\u{200b}", "\u{200e}warm hat")
+  sources = lists.Sources {
+    ..three_bags(),
+    garments: "bag,kind,count,maker,label,season\nAnn,{kind},1,Wren,newborn,any",
+    wanted: "kind,count,season\nwarm hat,1,winter",
+  }
+
+  expect still_needed(plan_on("2027-02-20", sources)).entries == []
 }
