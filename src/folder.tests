@@ -76,3 +76,51 @@ test "any bag that can be listed can be marked and unmarked" (name: Text) {
 test "so can one with accents, or with a byte-order mark from a pasted file" {
   expect_mark_reads_back(each("Zoë", "ZOE\u{308}", "\u{feff}Ann"))
 }
+
+table Space  | typed: Str {
+  plain      | " "
+  double     | "  "
+  tab        | "\t"
+  no_break   | "\u{a0}"
+  narrow     | "\u{202f}"
+  full_width | "\u{3000}"
+}
+
+table Unseen       | typed: Str {
+  nothing          | ""
+  soft_hyphen      | "\u{ad}"
+  zero_width_space | "\u{200b}"
+  joiner           | "\u{200d}"
+  left_to_right    | "\u{200e}"
+  isolate          | "\u{2068}"
+  emoji_style      | "\u{fe0f}"
+  byte_order_mark  | "\u{feff}"
+}
+
+// A way to type or paste a name that leaves it the same name to a reader.
+data Typing { space: Space, unseen: Unseen, at: u8, is_padded: Bool, is_upper: Bool }
+
+fn Typing.of(self, name: Str) -> Text {
+  var typed = if @is_padded { " {name} " } else { "{name}" }
+  if @is_upper { typed = typed.upper_ascii() }
+  typed.insert(@at % (typed.size + 1), @unseen.typed)
+  typed.replace(" ", @space.typed)
+}
+
+fn Typing.row(self, names: Str) -> Text { names.split(',').map(name => @of(name)).join(",") }
+
+test "names that look the same are the same, in every file" (one: Typing, other: Typing) {
+  run_as_written()
+  io.save("baby/sizes.csv", "{one.row("maker,label,from,to")}\n{one.row("Le Wren,3 m")},,99")
+  io.save("baby/seasons.csv", "{other.row("season,from,to")}\n{one.of("all year")},1,12")
+  io.save("baby/wanted.csv", "kind,season,count\n{other.row("sun hat,all year")},3")
+  garments = [one, other].map(typing => typing.row("Aunt Bea,sun hat,Le Wren,3 m,all year"))
+  io.save("baby/garments.csv", "bag,kind,maker,label,season,count\n{garments.join("\n")}")
+  io.save("baby/opened.txt", "Gran\n{other.of("Aunt Bea")}\n")
+
+  plan = baby_folder().read_plan()
+  expect plan.bags.size == 1 and plan.months[0].supplies.map(counts => counts.shortage) == [1]
+  expect baby_folder().read_opened(plan).size == 1
+  baby_folder().mark(plan.bags[0].name, false)
+  expect io.read_text("baby/opened.txt") == "Gran\n"
+}
