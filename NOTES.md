@@ -33,7 +33,8 @@
 - Garments count toward a month whether or not their bag has been opened.
 - A kind with no row in wanted.csv for a month is wanted 0 times. Two rows for one kind can't share
   a month.
-- Names match whatever their case or surrounding spaces. A bag or a kind keeps its first spelling.
+- Names match whatever their case, their kind or number of spaces, or characters that can't be seen,
+  in opened.txt too. A bag or a kind keeps its first spelling.
 - A length is at most 250 cm, with at most two decimals, and a comma in it is a decimal mark. A
   count is at most 9999. Lengths are always shown in centimeters.
 - Rows of growth.csv may come in any order, but it needs two dates, none twice, and the baby can't

@@ -5,3 +5,4 @@ limits src/main.stet
   may edit $1/opened.txt
   may read $1, /etc/localtime, /usr/share/zoneinfo
   only src/folder may use files
+  only src/names may use unicode.name_key

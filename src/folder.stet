@@ -2,9 +2,9 @@
 import io
 import system
 import time { Date }
-import unicode { name_key }
 import zone
 import ./lists { Sources }
+import ./names
 import ./plan { Plan }
 import ./sheet
 
@@ -30,8 +30,8 @@ fn local_date() -> Date { zone.local(system.time_zone()).to_local(Clock.now()).d
 // The names of the plan's bags that opened.txt lists, one on each line.
 pub fn Folder.read_opened(self, plan: Plan) -> Set<Text> {
   text = @read("opened.txt") catch io.Error { reason: :missing, .. } { "" }
-  keys = Set.of(text.lines().map(name => name_key(name)))
-  Set.of(plan.bags.map(bag => copy bag.name).filter(name => keys.has(name_key(name))))
+  keys = Set.of(text.lines().map(name => names.key(name)))
+  Set.of(plan.bags.map(bag => copy bag.name).filter(name => keys.has(names.key(name))))
 }
 
 // Changes just this bag's line, since the other parent may be marking bags too.
@@ -43,7 +43,7 @@ pub fn Folder.mark(self, bag: Str, is_opened: Bool) {
     text = sheet.decode("opened.txt", had else [])
     var kept = ""
     for name in text.lines() {
-      if name_key(name) != name_key(bag) { kept += "{name}\n" }
+      if names.key(name) != names.key(bag) { kept += "{name}\n" }
     }
 
     if is_opened { kept += "{bag}\n" }

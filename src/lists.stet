@@ -1,9 +1,9 @@
 // Reads the parents' five lists, and checks them against each other.
 import time { Date }
-import unicode { name_key }
 import ./garment { Count, Garment, Range }
 import ./growth { Day, Estimate }
 import ./length { Length }
+import ./names
 import ./season { Season }
 import ./sheet { Mistake, Row }
 import ./supply { Want, WantedCount }
@@ -22,7 +22,7 @@ type Seasons = Map<Text, Season>
 // Makes "Hat" and "hat" one name, spelled as it first was.
 type Spellings { by_key: Map<Text, Text> = Map() }
 
-fn Spellings.settle(edit self, name: Str) -> Text { @by_key.get_or_insert(name_key(name), name) }
+fn Spellings.settle(edit self, name: Str) -> Text { @by_key.get_or_insert(names.key(name), name) }
 
 // No two rows give a count for the same kind in the same month.
 spec fn are_unambiguous(wants: [Want]) -> Bool {
@@ -51,7 +51,7 @@ pub fn parse(sources: Sources) -> Lists {
 spec fn is_sized(one: Garment, row: Row, sizes: Sizes) -> Bool {
   row.optional("maker") == one.maker
     and row.optional("label") == one.label
-    and sizes.get((name_key(one.maker), name_key(one.label))) == one.range
+    and sizes.get((names.key(one.maker), names.key(one.label))) == one.range
 }
 
 fn parse_garments(
@@ -69,7 +69,7 @@ fn parse_garments(
   for row in rows {
     maker = row.required("maker")
     label = row.required("label")
-    range = sizes.get((name_key(maker), name_key(label)))
+    range = sizes.get((names.key(maker), names.key(label)))
       else fail row.mistake("sizes.csv has no lengths for {maker} \"{label}\"")
     count = Count.of(if row.optional("count") is none { 1 } else { number_in(row, "count") })
       else fail row.mistake("the count has to be from 1 to 9999")
@@ -91,7 +91,7 @@ fn parse_garments(
 fn parse_sizes(text: Str) -> Sizes {
   var sizes: Sizes = Map()
   for row in sheet.rows("sizes.csv", text, ["maker", "label", "from", "to"]) {
-    key = (name_key(row.required("maker")), name_key(row.required("label")))
+    key = (names.key(row.required("maker")), names.key(row.required("label")))
     if sizes.has(key) { fail row.mistake("this maker and label are listed twice") }
 
     // A first size is often given as "up to" some length.
@@ -128,7 +128,7 @@ fn parse_seasons(text: Str) -> Seasons {
   var seasons: Seasons = Map()
   seasons["any"] = season.all_year
   for row in sheet.rows("seasons.csv", text, ["season", "from", "to"]) {
-    name = name_key(row.required("season"))
+    name = names.key(row.required("season"))
     if seasons.has(name) {
       fail row.mistake("there's already a season called \"{name}\"")
     }
@@ -192,7 +192,7 @@ fn season_in(row: Row, seasons: Seasons) -> Season {
   cell = row.required("season")
   var joined = Season { months: [] }
   for name in cell.split('+') {
-    named = seasons.get(name_key(name)) else fail row.mistake(
+    named = seasons.get(names.key(name)) else fail row.mistake(
       "\"{name.trim()}\" isn't one of the seasons: {seasons.keys().join(", ")}"
     )
     joined = joined.union(named)

@@ -1,7 +1,6 @@
 // Reads a CSV file that a person typed, as rows that know where they came from.
 import csv
-import printf
-import unicode
+import ./names
 
 pub data Mistake { file: Text, line: Int? = none, message: Text }
 
@@ -29,9 +28,9 @@ pub fn decode(file: Str, bytes: [u8]) -> Text {
 pub fn rows(file: Str, text: Str, columns: [Str]) -> List<Row> {
   lines = filled_lines(file, text, separator_of(text, columns))
   (header_line, header) = lines.first() else fail Mistake { file, message: "it's empty" }
-  names = header.map(name => unicode.name_key(name))
+  headings = header.map(name => names.key(name))
   for column in columns {
-    if names.count(name => name == column) != 1 {
+    if headings.count(heading => heading == column) != 1 {
       fail Mistake { file, line: header_line, message: "it needs one column called \"{column}\"" }
     }
   }
@@ -40,11 +39,11 @@ pub fn rows(file: Str, text: Str, columns: [Str]) -> List<Row> {
     var row = Row { file, line, cells: Map() }
     for position, cell in cells {
       if cell.is_empty() { continue }
-      if position >= names.size or names[position].is_empty() {
+      if position >= headings.size or headings[position].is_empty() {
         fail row.mistake("\"{cell}\" has no heading (a cell with a comma needs quotes)")
       }
 
-      row.cells[names[position]] = cell
+      row.cells[headings[position]] = cell
     }
 
     row
@@ -57,7 +56,7 @@ fn separator_of(text: Str, columns: [Str]) -> csv.Separator {
   filled = text.lines().first_where(line => line.bytes.any(byte => byte.is_letter())) else ""
   headings = filled.replace(`"`, "")
   separators.max_by(separator => {
-    headings.split(separator).list().count(name => columns.has(unicode.name_key(name)))
+    headings.split(separator).list().count(name => columns.has(names.key(name)))
   }) else panic("there are separators")
 }
 
@@ -78,7 +77,7 @@ fn filled_lines(file: Str, text: Str, separator: csv.Separator) -> List<(Int, Li
       fail Mistake { file, line: reader.line, message: open_quote }
     }
 
-    cells = reader.row.map(cell => tidy(cell))
+    cells = reader.row.map(cell => names.tidy(cell))
     if cells.any(cell => not cell.is_empty()) { lines.push((reader.line, cells)) }
   }
 }
@@ -87,13 +86,6 @@ fn filled_lines(file: Str, text: Str, separator: csv.Separator) -> List<(Int, Li
 // them. Every row of a list has a separator, so none is lost if only one of a row's lines has one.
 fn joins_rows(cells: [Text], separator: csv.Separator) -> Bool {
   cells.join("{Char(separator)}").split_in(line_breaks).count(line => line.has(separator)) > 1
-}
-
-// Puts a cell on one line, and makes it safe to send to a terminal. A byte-order mark, as left by
-// pasting files together, would make a name differ from one that looks the same.
-fn tidy(cell: Str) -> Text {
-  visible = cell.replace("\u{feff}", "")
-  printf.replace_control_chars(unicode.trim(visible).words().list().join(" "))
 }
 
 // Returns none if the cell is blank.

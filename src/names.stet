@@ -1,0 +1,35 @@
+// How what the parents typed or pasted is shown, and when two names are the same.
+import printf
+import unicode { is_default_ignorable }
+
+// Puts text on one line, with single spaces, and makes it safe to send to a terminal.
+pub fn tidy(text: Str) -> Text {
+  words = unicode.words(text).map(word => as_seen(word)).filter(word => not word.is_empty())
+  printf.replace_control_chars(words.join(" "))
+}
+
+// Drops what can't be seen, such as a byte-order mark, unless it shapes a letter or an emoji.
+fn as_seen(word: Str) -> Text {
+  unicode.graphemes(word).list().filter(part => not part.chars.all(is_default_ignorable)).join("")
+}
+
+// Names have the same key if they differ only in case, in spacing or in what can't be seen.
+pub fn key(name: Str) -> Text {
+  var seen = ""
+  for char in tidy(name).chars {
+    if not is_default_ignorable(char) { seen.push_char(char) }
+  }
+
+  unicode.name_key(seen)
+}
+
+test "accents and the gaps between words still count" {
+  expect key("Zoë") != key("Zoe") and key("sun hat") != key("sunhat")
+}
+
+test "an emoji keeps its joiner, but a name of nothing else is blank" {
+  expect tidy("Jo 👩\u{200d}🍼") == "Jo 👩\u{200d}🍼"
+  expect tidy("\u{200b} \u{200d}") == ""
+}
+
+test "a name matches itself as it's shown" (name: Text) { expect key(tidy(name)) == key(name) }
