@@ -1,3 +1,4 @@
+import file_details
 import sim
 import tasks
 import ./fixtures { baby_folder, disk_with, plan_on, three_bags }
@@ -28,6 +29,12 @@ test "marking a bag leaves the lists alone" {
   baby_folder().mark("Ann", true)
   expect Fs.files.size == before.size + 1
     and before.all((name, bytes) => Fs.files.get(name) == bytes)
+}
+
+test "even if opened.txt is a link to one of them" {
+  file_details.make_symlink("garments.csv", "baby/opened.txt")
+  baby_folder().mark("Ann", true) catch _ {}
+  expect io.read_text("baby/garments.csv") == three_bags().garments
 }
 
 test "bags that are marked at the same time are all kept" {
