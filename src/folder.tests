@@ -37,6 +37,31 @@ test "even if opened.txt is a link to one of them" {
   expect io.read_text("baby/garments.csv") == three_bags().garments
 }
 
+fn link(name: Str, to: Str) {
+  file_details.make_symlink_below(io.Folder.open_to_edit("baby"), name, to)
+}
+
+type Link = to_list | from_list | through_another
+
+test "no list changes, however it's linked with opened.txt" {
+  list = each(Fs.files.keys().filter(path => path.ends_with(".csv"))).trim_prefix("baby/")
+  before = io.read_text("baby/{list}")
+  match each(Link.all) {
+    :to_list => link("opened.txt", to: list)
+    :from_list => {
+      io.rename("baby/{list}", "baby/opened.txt")
+      link(list, to: "opened.txt")
+    }
+    :through_another => {
+      link("other", to: list)
+      link("opened.txt", to: "other")
+    }
+  }
+
+  baby_folder().mark("Ann", each(true, false)) catch _ {}
+  expect io.read_text("baby/{list}") == before
+}
+
 test "bags that are marked at the same time are all kept" {
   run_as_written()
   _ = tasks.map(["Ann", "Bo", "Cy"], bag => baby_folder().mark(bag, true))
