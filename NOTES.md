@@ -49,3 +49,5 @@
   reload, the last good plan stays.
 - Today is the local date when the lists were last loaded.
 - A bag shows as opened only once that's saved. A line in opened.txt for an unknown bag is kept.
+- No bag can be marked while opened.txt and a list are one file, through a link. A file that's a link
+  to somewhere outside the folder can't be read.

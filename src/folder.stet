@@ -6,7 +6,9 @@ import zone
 import ./lists { Sources }
 import ./names
 import ./plan { Plan }
-import ./sheet
+import ./sheet { Mistake }
+
+const list_files = ["garments.csv", "sizes.csv", "growth.csv", "seasons.csv", "wanted.csv"]
 
 // `fixed_date` stands in for today, if the parents gave one.
 pub data Folder { path: Path, fixed_date: Date? }
@@ -36,8 +38,15 @@ pub fn Folder.read_opened(self, plan: Plan) -> Set<Text> {
 
 // Changes just this bag's line, since the other parent may be marking bags too.
 pub fn Folder.mark(self, bag: Str, is_opened: Bool) {
-  claim never uses files except [io.update]
+  claim never uses files except [files.read, io.update]
   claim before io.update(path, _, _, _) { path == @opened_file() }
+
+  // A write follows links, and the limits only see the name that it starts from.
+  for list in list_files {
+    if io.is_same_file(@opened_file(), "{@path}/{list}") {
+      fail Mistake { file: "opened.txt", message: "it's linked with {list}, so remove the link" }
+    }
+  }
 
   io.update(@opened_file(), had => {
     text = sheet.decode("opened.txt", had else [])

@@ -33,7 +33,12 @@ test "marking a bag leaves the lists alone" {
 
 test "even if opened.txt is a link to one of them" {
   file_details.make_symlink("garments.csv", "baby/opened.txt")
-  baby_folder().mark("Ann", true) catch _ {}
+  expect baby_folder().mark("Ann", true) fails Mistake {
+    file: "opened.txt",
+    message: "it's linked with garments.csv, so remove the link",
+    ..,
+  }
+
   expect io.read_text("baby/garments.csv") == three_bags().garments
 }
 
