@@ -216,3 +216,22 @@ test "the largest counts are shown whole, and apart" {
   screen = press(edit app, "k")
   expect screen.contains("Wanted 9999 9999 9999 ") and screen.contains("Suitable 19998 19998 0 ")
 }
+
+// The screen at 80 by 24 after these keys, if the only garment is this one.
+fn screen_with(bag: Str, maker: Str, note: Str, keys: Str) -> Text {
+  sources = lists.Sources {
+    ..three_bags(),
+    garments: "bag,kind,count,maker,label,season,note\n{bag},bib,1,{maker},0-3 months,any,{note}",
+    sizes: "maker,label,from,to\n{maker},0-3 months,56,62",
+  }
+
+  var app = App { folder: baby_folder(), plan: Frozen.of(plan_on("2027-02-20", sources)) }
+  press(edit app, keys).replace("\n", " ")
+}
+
+test "everyday names don't hide a garment's last fitting day, its bag or its note" {
+  (bag, note) = ("Grandma and Grandpa 2", "the striped one with yellow poppers")
+  screen = screen_with(bag, "Marks and Spencer", note, "m{right}")
+  expect screen.contains("until 1 May 2027.")
+  expect screen.contains(bag) and screen.contains(note)
+}
