@@ -235,3 +235,21 @@ test "everyday names don't hide a garment's last fitting day, its bag or its not
   expect screen.contains("until 1 May 2027.")
   expect screen.contains(bag) and screen.contains(note)
 }
+
+type WordCount = Int where 1 <= it <= 15
+
+test "all that's known of the selected garment can be read, on every page" (
+  bag_words: WordCount,
+  maker_words: WordCount,
+  note_words: WordCount,
+) {
+  bag = "gran ".repeat(bag_words - 1) + "Bea"
+  maker = "wren ".repeat(maker_words - 1) + "Ltd"
+  note = "very ".repeat(note_words - 1) + "soft"
+  screen = screen_with(bag, maker, note, each("m{right}", "k{right}{right}", "b"))
+  for detail in [bag, note, "{maker} 0-3 months is 56–62 cm.", "2 Mar 2027 until 1 May 2027."] {
+    expect screen.contains(detail)
+  }
+
+  expect screen.contains("For any season. Wear it from 2 Mar 2027.") and screen.contains("q quit")
+}
