@@ -51,3 +51,4 @@
 - A bag shows as opened only once that's saved. A line in opened.txt for an unknown bag is kept.
 - No bag can be marked while opened.txt and a list are one file, through a link. A file that's a link
   to somewhere outside the folder can't be read.
+- Under the table, the selected garment's bag and note are given in full, up to three lines.

@@ -11,7 +11,6 @@ import ./supply { Supply }
 import ./words
 
 const supply_width = 36
-const min_table_rows = 10
 
 pub fn month_page(edit app: App) {
   plan = copy app.plan
@@ -25,7 +24,8 @@ pub fn month_page(edit app: App) {
   items = plan.items.filter(item => planned.month.is_suited_by(item.garment))
   ui.with_size((columns, rows) => {
     title = "What suits, of what's wanted, at {lengths}"
-    ui.panel(title, height: :at_most(max(rows - min_table_rows, 3)), padding: (1, 0), () => {
+    room = max(rows - garment_table.min_rows, 3)
+    ui.panel(title, height: :at_most(room), padding: (1, 0), () => {
       supply_grid(supplies, max(columns / (supply_width + 4), 1))
     })
 

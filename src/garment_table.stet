@@ -9,6 +9,11 @@ import ./supply { Month }
 import ./words
 
 const timeline_months = 12
+const max_note_rows = 3
+const max_detail_rows = max_note_rows + 3
+
+// The details, the border, the headings, the legend and one garment.
+pub const min_rows = max_detail_rows + 5
 
 // From this width, each month of a timeline gets two columns.
 const wide_screen = 100
@@ -80,10 +85,15 @@ fn legend() {
   })
 }
 
+// These wrap, since the table's columns may have cut the bag and the note short.
 fn details(plan: Plan, item: Item) {
-  ui.column(height: :fixed(2), padding: (1, 0), () => {
-    ui.label(fit_summary(plan, item.garment))
-    ui.label("For {words.months_of(item.garment.season)}. {explanation(plan, item)}")
+  one = item.garment
+  ui.column(height: :at_most(max_detail_rows), padding: (1, 0), () => {
+    ui.text(fit_summary(plan, one))
+    ui.text("For {words.months_of(one.season)}. {explanation(plan, item)}")
+    ui.column(height: :at_most(max_note_rows), () => {
+      ui.text("Bag: {one.bag}" + if one.note.is_empty() { "" } else { ". Note: {one.note}" })
+    })
   })
 }
 

@@ -236,6 +236,11 @@ test "everyday names don't hide a garment's last fitting day, its bag or its not
   expect screen.contains(bag) and screen.contains(note)
 }
 
+test "a note of any length leaves room for the rest" {
+  screen = screen_with("Ann", "Marks and Spencer", "soft ".repeat(500), "m{right}")
+  expect screen.contains("until 1 May 2027.") and screen.contains("1 × bib, soft")
+}
+
 type WordCount = Int where 1 <= it <= 15
 
 test "all that's known of the selected garment can be read, on every page" (
