@@ -80,6 +80,10 @@ test "the headings alone decide the separator" {
     == [2, 3]
 }
 
+test "even if the first heading runs over two lines" {
+  expect pets("\"tag\nnumber\";name;note\n7;Rex;shy") == [("Rex", "shy")]
+}
+
 table Stroke | typed: Str {
   word       | "x"
   space      | " "
