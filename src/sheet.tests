@@ -113,3 +113,20 @@ test "whatever is typed, each row is read from its own line, or one is blamed" (
 
   expect read.map(row => row.line) == filled
 }
+
+// The one exception is in NOTES.md: only one of a row's lines may have the separator.
+test "whatever a spreadsheet exports is read" (typing: List<Stroke>, is_first: Bool) {
+  separator = each(separators)
+  heading = "tag" + typing.map(stroke => stroke.typed.replace("row,", "row")).join("")
+  var out = csv.Writer.for_programs(separator)
+  for (other, name, note) in [(heading, "name", "note"), ("7", "Rex", "a, b; c")] {
+    out.write_row(if is_first { [other, name, note] } else { [name, note, other] })
+  }
+
+  text = out.take_text()
+  if text.lines().count(line => line.has(separator)) > 2 {
+    expect pets(text) fails Mistake { line: some(1), .. }
+  } else {
+    expect pets(text) == [("Rex", "a, b; c")]
+  }
+}
