@@ -50,14 +50,20 @@ pub fn rows(file: Str, text: Str, columns: [Str]) -> List<Row> {
   })
 }
 
-// The separator that sets the most of `columns` apart in the headings. The other rows have no say,
-// or a mistake in them could be blamed on the headings.
+// The separator that sets the most of `columns` apart, on the first line that names any. The rows
+// after it have no say, or a mistake in them could be blamed on the headings.
 fn separator_of(text: Str, columns: [Str]) -> csv.Separator {
-  filled = text.lines().first_where(line => line.bytes.any(byte => byte.is_letter())) else ""
-  headings = filled.replace(`"`, "")
-  separators.max_by(separator => {
-    headings.split(separator).list().count(name => columns.has(names.key(name)))
-  }) else panic("there are separators")
+  for line in text.lines() {
+    best = separators.max_by(separator => columns_named(line, separator, columns))
+      else panic("there are separators")
+    if columns_named(line, best, columns) > 0 { return best }
+  }
+
+  ','  // It has no headings, so it's refused whatever the separator is.
+}
+
+fn columns_named(line: Str, separator: csv.Separator, columns: [Str]) -> Int {
+  line.replace(`"`, "").split(separator).list().count(name => columns.has(names.key(name)))
 }
 
 // Each row that isn't blank, with its line number.
