@@ -53,6 +53,10 @@ test "a note may run over several lines, which count toward later line numbers" 
   expect complaint("{text}\n,shy") == `pets.csv, line 5: "name" is blank`
 }
 
+test "a note that can't be told from a stray quote is refused with what to do about it" {
+  expect complaint("name,note\nRex,\"from Gran\nbig, loud\"").contains("put it on one")
+}
+
 test "text that isn't UTF-8 is blamed on the first line that isn't" {
   latin_1: List<u8> = ['Z', 'o', 0xeb]
   (bytes, number) = each(
