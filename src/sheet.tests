@@ -129,7 +129,8 @@ test "whatever a spreadsheet exports is read" (typing: List<Stroke>, is_first: B
 
   text = out.take_text()
   if text.lines().count(line => line.has(separator)) > 2 {
-    expect pets(text) fails Mistake { line: some(1), .. }
+    said = complaint(text)
+    expect said.starts_with("pets.csv, line 1: ") and said.contains("put it on one")
   } else {
     expect pets(text) == [("Rex", "a, b; c")]
   }
