@@ -52,6 +52,7 @@ test "a garment that can't be judged is refused" {
 test "a row with an unknown size can't hide in the note before it" {
   expect complaint(:garments, "X,hat,1,Wren,3m,any,\"open\nY,hat,1,Wren,50,any,ears 2\"")
     == "garments.csv, line 8: a quote isn't closed on this line"
+      + " (if a cell has several lines, put it on one)"
 }
 
 test "a size that's unclear is refused" {

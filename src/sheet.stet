@@ -14,7 +14,7 @@ pub type Row { file: Text, line: Int, cells: Map<Text, Text> }
 
 const separators: List<csv.Separator> = [',', ';', '\t', '|']
 const line_breaks = ascii_set("\r\n")
-const open_quote = "a quote isn't closed on this line"
+const open_quote = "a quote isn't closed on this line (if a cell has several lines, put it on one)"
 
 // Only UTF-8 is read, since any other encoding would be a guess.
 pub fn decode(file: Str, bytes: [u8]) -> Text {

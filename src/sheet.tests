@@ -38,13 +38,11 @@ test "a quote that's left open can't swallow a row, and is blamed on its own lin
     "\nTom\",shy",
     "\nTom,shy\nBen,\"big, loud\"",
   )
-  expect complaint("name,note,age\nRex,\"open{rest}")
-    == "pets.csv, line 2: a quote isn't closed on this line"
+  expect complaint("name,note,age\nRex,\"open{rest}") == "pets.csv, line 2: {open_quote}"
 }
 
 test "nor can one in the headings" {
-  expect complaint("name,\"note\nTom,ears 2\"")
-    == "pets.csv, line 1: a quote isn't closed on this line"
+  expect complaint("name,\"note\nTom,ears 2\"") == "pets.csv, line 1: {open_quote}"
 }
 
 test "a note may run over several lines, which count toward later line numbers" {
