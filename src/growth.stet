@@ -50,6 +50,7 @@ fn interpolate(start: Length, end: Length, elapsed: u32, span: u32) -> Length {
 // Joins the estimate's figures with straight lines. Returns none if it ended before today.
 pub fn forecast(estimate: Estimate, today: Date) -> Forecast? {
   spec last = estimate[estimate.size - 1]
+  claim never panics
   claim (result is none) == (epoch_day(last.date) < epoch_day(today))
   claim if result is some(days) {
     epoch_day(days[0].date) == max(epoch_day(today), epoch_day(estimate[0].date))
