@@ -36,16 +36,25 @@ spec fn are_unambiguous(wants: [Want]) -> Bool {
 
 pub fn parse(sources: Sources) -> Lists {
   claim if succeeds { are_unambiguous(result.wants) }
+  claim if succeeds {
+    are_listed(result.garments, garment_rows(sources.garments), parse_sizes(sources.sizes))
+  }
 
   seasons = parse_seasons(sources.seasons)
   var kinds = Spellings {}
   wants = parse_wants(sources.wanted, seasons, edit kinds)
   sizes = parse_sizes(sources.sizes)
-  rows = sheet.rows("garments.csv", sources.garments, [
-    "bag", "kind", "count", "maker", "label", "season",
-  ])
-  garments = parse_garments(rows, sizes, seasons, edit kinds)
+  garments = parse_garments(garment_rows(sources.garments), sizes, seasons, edit kinds)
   Lists { garments, estimate: parse_estimate(sources.growth), wants }
+}
+
+fn garment_rows(text: Str) -> List<Row> {
+  sheet.rows("garments.csv", text, ["bag", "kind", "count", "maker", "label", "season"])
+}
+
+// Each row is a garment, with the range that its own maker gives for its label.
+spec fn are_listed(garments: [Garment], rows: [Row], sizes: Sizes) -> Bool {
+  garments.size == rows.size and every i, one in garments { is_sized(one, rows[i], sizes) }
 }
 
 spec fn is_sized(one: Garment, row: Row, sizes: Sizes) -> Bool {
@@ -60,10 +69,7 @@ fn parse_garments(
   seasons: Seasons,
   edit kinds: Spellings,
 ) -> List<Garment> {
-  // Each row is a garment, with the range that its own maker gives for its label.
-  claim if succeeds {
-    result.size == rows.size and every i, one in result { is_sized(one, rows[i], sizes) }
-  }
+  claim if succeeds { are_listed(result, rows, sizes) }
 
   var bags = Spellings {}, garments = List<Garment>()
   for row in rows {
