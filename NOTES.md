@@ -15,7 +15,20 @@
   of garment is short. The parents mark bags as opened.
 - **Is a quoted cell that runs over several lines one row, or a stray quote?** CSV can't say. So that
   no row is skipped, it's refused if more than one of the row's lines has a separator. That also
-  refuses a real note with a comma on its second line, which then has to be put on one line.
+  refuses a real note with a comma on its second line, which then has to be put on one line. The
+  alternative is to refuse only a line with enough cells to be a whole row, which would let a stray
+  quote hide a short one.
+- **Should a wanted kind that no garment has be pointed out?** Here it's just short, so "bodysuits"
+  in wanted.csv and "bodysuit" in garments.csv ask for seven more each month. The alternative is a
+  warning when two kinds are nearly the same.
+- **Should a very short length be refused?** Here a bare number is centimeters, so a size of
+  `21.5,24` that was meant in inches is outgrown, and passed along. The alternative is to ask for a
+  unit below some length, such as 35 cm.
+- **Should the pages scroll through a long estimate?** Here a timeline has 12 months, and a kind's
+  counts have those that fit, which is 17 at 80 columns. Nothing marks that more follow. The month
+  pages and the plan have them all.
+- **Should a reload keep your place?** Here it keeps the page, and goes back to the first month,
+  kind and bag. The alternative is to find the same one again by its name.
 
 ## Rules that must always hold
 1. Whether a garment fits depends on its maker's length range, and never on the age on its label.
@@ -51,4 +64,6 @@
 - A bag shows as opened only once that's saved. A line in opened.txt for an unknown bag is kept.
 - No bag can be marked while opened.txt and a list are one file, through a link. A file that's a link
   to somewhere outside the folder can't be read.
+- A month's page has the worst shortages first, and ends in … if some kinds don't fit. It has room
+  for 14 at 80 by 24.
 - Under the table, the selected garment's bag and note are given in full, up to three lines.

@@ -49,8 +49,9 @@ Write a length as `62`, `62.5 cm` or `24 in`, and a date as `2027-03-25`. A garm
 season is `any`, one from seasons.csv, or several, as in `spring+autumn`.
 
 A garment counts for a month if it fits, in season, on any day that's left of it. If you'd still run
-low for part of that month, the plan adds a warning such as `(no warm hat on 26 Mar)`. A garment that
-isn't outgrown when your estimate ends is always kept.
+low for part of that month, the plan adds a warning such as `(no warm hat on 26 Mar)`. The last month
+is judged only up to the end of your estimate, and a garment that isn't outgrown by then is always
+kept.
 
 ## What's proved, and what's tested
 
@@ -67,7 +68,7 @@ Proved of the whole plan, given the garments, wanted counts and estimate as they
   It couldn't be worn after that either, however the baby grows, and no month counts on it.
 - A month's shortage is the wanted count minus the garments that suit it, and never below zero.
 - There's a warning exactly when some day is worse than the shortage says, and it gives a worst day.
-  So with no shortage and no warning, you have enough on every day of that month.
+  So with no shortage and no warning, you have enough on each of the plan's days in that month.
 - The next bag is unopened, and nothing in another unopened bag can be worn sooner. One is named
   whenever an unopened bag has anything to wear.
 
@@ -78,17 +79,19 @@ Proved of reading the lists, once a file has been split into rows and the sizes 
 
 The proofs are about calls that return, and only the forecast is proved never to crash.
 
-The lists are never changed. The compiler checks that only marking a bag writes to a file, and at
-run time any write but to opened.txt is denied. Also checked at run time: that the estimate which
-was read is in order, and that each month's days are an unbroken run.
+The compiler checks that only marking a bag writes to a file, and at run time any write but to
+opened.txt is denied. Also checked at run time: that the estimate which was read is in order, and
+that each month's days are an unbroken run.
 
 Only tested:
 
 - Splitting files into rows with none skipped, the file and line of a mistake, matching names, and
-  reading lengths, dates, counts and seasons.
+  reading lengths, dates, counts and seasons. So is that a garment gets its own row's bag, kind,
+  count and season, and that every row of the other four lists is used.
 - Ties between bags or between worst days, and whether the reason for passing along is "outgrown"
   or "wrong season".
 - Today's date, and saving opened bags, also with crashes and several writers.
+- That a list isn't changed through a link between it and opened.txt.
 - All that's shown or printed. On generated lists, an independent model is compared with the plan,
   with the printed plan word for word, and with the counts, timelines and advice on the month, kind
   and bag pages. The rest of the screen is tested by examples.
