@@ -3,6 +3,7 @@ import sockets { FakeSignals }
 import system { FakeEnv, FakeLog, FakeStdin, FakeStdout }
 import unix { FakeTerminal }
 import ./fixtures { disk_with, three_bags }
+import ./lists { Sources }
 
 with Env = FakeEnv { vars: Map(), arguments: ["baby", "--today", "2027-02-20"] },
   Fs, Disk, FileInfo, FileControl = disk_with(three_bags()),
@@ -75,4 +76,74 @@ test "without --today, the plan starts on the local date" {
   Env.vars["TZ"] = zone
   Env.arguments = ["baby", "--print"]
   expect main() == 0 and Stdout.out.starts_with("Baby clothes from {today} 2027")
+}
+
+// The rows of lists in which one bag has all that's wanted.
+data OneBag {
+  garments: Text = "Jo,bodysuit,7,Maple,3m,any,",
+  sizes: Text = "Maple,3m,21.5 in,24 in",
+  growth: Text = "2027-01-01,55\n2027-02-28,60",
+  wanted: Text = "bodysuit,7,any",
+}
+
+const one_bag_plan = """
+  Baby clothes from 7 Jan 2027 to 28 Feb 2027
+
+  Open next
+    Jo  needed now, for 7 × bodysuit
+
+  Still needed
+    Nothing, up to 28 Feb 2027.
+
+  Pass along
+    Nothing yet.
+
+  """
+
+// Prints the plan for these lists, and returns the exit code.
+fn OneBag.run(self) -> u8 {
+  sources = Sources {
+    garments: "bag,kind,count,maker,label,season,note\n{@garments}",
+    sizes: "maker,label,from,to\n{@sizes}",
+    growth: "date,length\n{@growth}",
+    seasons: "season,from,to\nwinter,Dec,Feb",
+    wanted: "kind,count,season\n{@wanted}",
+  }
+
+  Fs.files = disk_with(sources).files
+  Env.arguments = ["baby", "--today", "2027-01-07", "--print"]
+  main()
+}
+
+fn expect_refused(rows: OneBag, message: Str) {
+  expect rows.run() == 1 and Stdout.out.is_empty()
+  expect Log.lines == ["nextbox: {message}"]
+}
+
+test "a size in inches that has no unit is refused, and isn't passed along" {
+  (range, cell) =
+    each(("21.5,24", "21.5"), ("24,26.5 in", "24"), (",24", "24"), ("39.99,62", "39.99"))
+  expect_refused(
+    OneBag { sizes: "Maple,3m,{range}" },
+    "sizes.csv, line 2: \"{cell}\" needs a unit, so add \"in\" or \"cm\"",
+  )
+}
+
+test "so is a baby's length in inches that has no unit" {
+  expect_refused(
+    OneBag { growth: "2027-01-01,22\n2027-02-28,60" },
+    `growth.csv, line 2: "22" needs a unit, so add "in" or "cm"`,
+  )
+}
+
+test "a length with a unit, a blank, 0, or 40 or more is read as it's written" {
+  rows = each(
+    OneBag {},
+    OneBag { sizes: "Maple,3m,40,62" },
+    OneBag { sizes: "Maple,3m,0,62" },
+    OneBag { sizes: "Maple,3m,,62" },
+    OneBag { sizes: "Maple,3m,32 cm,62" },
+    OneBag { growth: "2027-01-01,22 in\n2027-02-28,60" },
+  )
+  expect rows.run() == 0 and Stdout.out == one_bag_plan.bytes
 }
