@@ -10,6 +10,15 @@ const inch = 25_400
 
 type Amount = Decimal(2)
 
+// A number above 0 and below 40, with no unit after it.
+pub spec fn is_ambiguous(text: Str) -> Bool {
+  written = text.lower_ascii().replace(",", ".")
+  not written.ends_with("in")
+    and not written.ends_with("cm")
+    and Amount.read(written.trim()) is some(number)
+    and 0 < number.units < 40 * 100
+}
+
 // Reads a length such as "62", "62.5 cm", "62,5" or "24 in".
 pub fn parse(text: Str) -> Length? {
   written = text.lower_ascii().replace(",", ".")

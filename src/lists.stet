@@ -40,6 +40,13 @@ pub fn parse(sources: Sources) -> Lists {
     are_listed(result.garments, garment_rows(sources.garments), parse_sizes(sources.sizes))
   }
 
+  // No plan rests on a guess at a length's unit.
+  claim if succeeds {
+    have_clear_units(size_rows(sources.sizes), "from")
+      and have_clear_units(size_rows(sources.sizes), "to")
+      and have_clear_units(growth_rows(sources.growth), "length")
+  }
+
   seasons = parse_seasons(sources.seasons)
   var kinds = Spellings {}
   wants = parse_wants(sources.wanted, seasons, edit kinds)
@@ -50,6 +57,18 @@ pub fn parse(sources: Sources) -> Lists {
 
 fn garment_rows(text: Str) -> List<Row> {
   sheet.rows("garments.csv", text, ["bag", "kind", "count", "maker", "label", "season"])
+}
+
+fn size_rows(text: Str) -> List<Row> {
+  sheet.rows("sizes.csv", text, ["maker", "label", "from", "to"])
+}
+
+fn growth_rows(text: Str) -> List<Row> { sheet.rows("growth.csv", text, ["date", "length"]) }
+
+spec fn have_clear_units(rows: [Row], column: Str) -> Bool {
+  every row in rows {
+    not (row.optional(column) is some(cell) and length.is_ambiguous(cell))
+  }
 }
 
 // Each row is a garment, with the range that its own maker gives for its label.
@@ -96,7 +115,7 @@ fn parse_garments(
 
 fn parse_sizes(text: Str) -> Sizes {
   var sizes: Sizes = Map()
-  for row in sheet.rows("sizes.csv", text, ["maker", "label", "from", "to"]) {
+  for row in size_rows(text) {
     key = (names.key(row.required("maker")), names.key(row.required("label")))
     if sizes.has(key) { fail row.mistake("this maker and label are listed twice") }
 
@@ -111,7 +130,7 @@ fn parse_sizes(text: Str) -> Sizes {
 }
 
 fn parse_estimate(text: Str) -> Estimate {
-  figures = sheet.rows("growth.csv", text, ["date", "length"])
+  figures = growth_rows(text)
     .map(row => (Day { date: date_in(row), length: length_in(row, "length") }, row))
     .sorted_by(((day, _)) => day.date)
   for i in 1..figures.size {

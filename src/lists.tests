@@ -96,3 +96,54 @@ test "any row is either read or blamed on its own file" (file: File, cells: List
   said = complaint(file, cells.join(","))
   expect said == "none" or said.starts_with("{file.name}.csv, line ")
 }
+
+type Place = range_start | range_end | figure
+
+// The length that the lists give for a cell that's typed in this place, on line 2 of its file.
+fn read_at(place: Place, cell: Str) -> Length {
+  var sources = Sources {
+    ..three_bags(),
+    garments: "bag,kind,count,maker,label,season\nJo,bib,1,Wren,3m,any",
+  }
+
+  match place {
+    :range_start => {
+      sources.sizes = "maker;label;from;to\nWren;3m;{cell};250"
+      parse(sources).garments[0].range.shortest
+    }
+    :range_end => {
+      sources.sizes = "maker;label;from;to\nWren;3m;;{cell}"
+      parse(sources).garments[0].range.longest
+    }
+    :figure => {
+      sources.growth = "date;length\n2027-01-01;{cell}\n2027-02-01;250"
+      parse(sources).estimate[0].length
+    }
+  }
+}
+
+type Hundredths = Int where 0 < it < 25_000
+
+fn expect_no_guess(hundredths: Hundredths) {
+  place = each(Place.all)
+  number = "{hundredths / 100}{each(".", ",")}{(hundredths % 100).zero_pad(2)}"
+  expect read_at(place, "{number} cm") == hundredths * 100
+  if hundredths * 254 < 2_500_000 { expect read_at(place, "{number} in") == hundredths * 254 }
+
+  bare = number + each("", " ", "\u{a0}", "\u{200b}")
+  if hundredths >= 4000 {
+    expect read_at(place, bare) == hundredths * 100
+  } else {
+    expect read_at(place, bare) fails Mistake { file, line: some(2), message }
+      and file == (if place is :figure { "growth.csv" } else { "sizes.csv" })
+      and message.starts_with("\"{number}\" needs a unit")
+  }
+}
+
+test "wherever a length is typed, it has the unit that it's given, or is 40 cm or more" (
+  hundredths: Hundredths,
+) {
+  expect_no_guess(hundredths)
+}
+
+test "that holds at the limits" { expect_no_guess(each(1, 3999, 4000)) }
