@@ -21,9 +21,6 @@
 - **Should a wanted kind that no garment has be pointed out?** Here it's just short, so "bodysuits"
   in wanted.csv and "bodysuit" in garments.csv ask for seven more each month. The alternative is a
   warning when two kinds are nearly the same.
-- **Should a very short length be refused?** Here a bare number is centimeters, so a size of
-  `21.5,24` that was meant in inches is outgrown, and passed along. The alternative is to ask for a
-  unit below some length, such as 35 cm.
 - **Should the pages scroll through a long estimate?** Here a timeline has 12 months, and a kind's
   counts have those that fit, which is 17 at 80 columns. Nothing marks that more follow. The month
   pages and the plan have them all.

@@ -45,8 +45,11 @@ them.
 | seasons.csv | season, from, to | The months of each season where you live, as in `winter,Dec,Feb`. |
 | wanted.csv | kind, count, season | How many of a kind you want in each month of that season. |
 
-Write a length as `62`, `62.5 cm` or `24 in`, and a date as `2027-03-25`. A garment's or a count's
-season is `any`, one from seasons.csv, or several, as in `spring+autumn`.
+Write a length as `62`, `62.5 cm` or `24 in`. A number with no unit is centimeters if it's 40 or
+more. One that's above 0 and below 40 could be inches, so it's refused until you add `in` or `cm`.
+
+Write a date as `2027-03-25`. A garment's or a count's season is `any`, one from seasons.csv, or
+several, as in `spring+autumn`.
 
 A garment counts for a month if it fits, in season, on any day that's left of it. If you'd still run
 low for part of that month, the plan adds a warning such as `(no warm hat on 26 Mar)`. The last month
@@ -76,6 +79,8 @@ Proved of reading the lists, once a file has been split into rows and the sizes 
 
 - If the lists are accepted, each row of garments.csv is one garment, with the range that's listed
   for its own maker and label, and no kind has two wanted counts for one month.
+- They're never accepted while sizes.csv or growth.csv has a length with no unit that's above 0 and
+  below 40.
 
 The proofs are about calls that return, and only the forecast is proved never to crash.
 

@@ -8,7 +8,15 @@ pub const centimeter = 10_000
 const millimeter = 1_000
 const inch = 25_400
 
+// A shorter length with no unit may well have been meant in inches.
+const shortest_bare = 40 * centimeter
+
 type Amount = Decimal(2)
+
+pub table Problem | complaint: Str {
+  not_a_length    | "isn't a length such as 62.5 cm or 24 in"
+  no_unit         | `needs a unit, so add "in" or "cm"`
+}
 
 // A number above 0 and below 40, with no unit after it.
 pub spec fn is_ambiguous(text: Str) -> Bool {
@@ -20,11 +28,15 @@ pub spec fn is_ambiguous(text: Str) -> Bool {
 }
 
 // Reads a length such as "62", "62.5 cm", "62,5" or "24 in".
-pub fn parse(text: Str) -> Length? {
+pub fn parse(text: Str) -> Length {
+  claim if succeeds { not is_ambiguous(text) }
+
   written = text.lower_ascii().replace(",", ".")
   (suffix, unit) = if written.ends_with("in") { ("in", inch) } else { ("cm", centimeter) }
-  amount = try Amount.read(written.trim_suffix(suffix).trim())
-  Length.of(try amount.units.checked_mul(unit / 100))
+  amount = Amount.read(written.trim_suffix(suffix).trim()) else fail Problem.not_a_length
+  exact = amount.units.checked_mul(unit / 100) else fail Problem.not_a_length
+  if not written.ends_with(suffix) and 0 < exact < shortest_bare { fail Problem.no_unit }
+  Length.of(exact) else fail Problem.not_a_length
 }
 
 // The number of centimeters, to the nearest tenth.

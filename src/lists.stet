@@ -52,7 +52,7 @@ pub fn parse(sources: Sources) -> Lists {
   wants = parse_wants(sources.wanted, seasons, edit kinds)
   sizes = parse_sizes(sources.sizes)
   garments = parse_garments(garment_rows(sources.garments), sizes, seasons, edit kinds)
-  Lists { garments, estimate: parse_estimate(sources.growth), wants }
+  Lists { garments, estimate: parse_estimate(growth_rows(sources.growth)), wants }
 }
 
 fn garment_rows(text: Str) -> List<Row> {
@@ -114,6 +114,10 @@ fn parse_garments(
 }
 
 fn parse_sizes(text: Str) -> Sizes {
+  claim if succeeds {
+    have_clear_units(size_rows(text), "from") and have_clear_units(size_rows(text), "to")
+  }
+
   var sizes: Sizes = Map()
   for row in size_rows(text) {
     key = (names.key(row.required("maker")), names.key(row.required("label")))
@@ -129,8 +133,10 @@ fn parse_sizes(text: Str) -> Sizes {
   sizes
 }
 
-fn parse_estimate(text: Str) -> Estimate {
-  figures = growth_rows(text)
+fn parse_estimate(rows: [Row]) -> Estimate {
+  claim if succeeds { have_clear_units(rows, "length") }
+
+  figures = rows
     .map(row => (Day { date: date_in(row), length: length_in(row, "length") }, row))
     .sorted_by(((day, _)) => day.date)
   for i in 1..figures.size {
@@ -192,8 +198,12 @@ fn number_in(row: Row, column: Str) -> Int {
 }
 
 fn length_in(row: Row, column: Str) -> Length {
+  claim if succeeds {
+    row.optional(column) is some(typed) and not length.is_ambiguous(typed)
+  }
+
   cell = row.required(column)
-  length.parse(cell) else fail row.mistake("\"{cell}\" isn't a length such as 62.5 cm or 24 in")
+  length.parse(cell) catch problem { fail row.mistake("\"{cell}\" {problem.complaint}") }
 }
 
 fn date_in(row: Row) -> Date {

@@ -35,7 +35,7 @@ test "seasons are the parents' own, and can be joined" {
 
 test "the estimate is put in date order, and needs two dates" {
   expect parse(three_bags()).estimate == [day("2027-01-01", 50), day("2027-10-28", 80)]
-  expect parse_estimate("date,length\n2027-01-01,50") fails Mistake { line: none, .. }
+  expect parse_estimate(growth_rows("date,length\n2027-01-01,50")) fails Mistake { line: none, .. }
 }
 
 test "a garment that can't be judged is refused" {
