@@ -147,3 +147,23 @@ test "a length with a unit, a blank, 0, or 40 or more is read as it's written" {
   )
   expect rows.run() == 0 and Stdout.out == one_bag_plan.bytes
 }
+
+test "a kind that's wanted in the plural is refused, and isn't short" {
+  expect_refused(
+    OneBag { wanted: "Bodysuits,7,any" },
+    `garments.csv, line 2: "Bodysuits" and "bodysuit" look like one kind, so use one spelling`,
+  )
+}
+
+test "so is a kind that garments.csv has both ways" {
+  garments = OneBag {}.garments + "\nJo,dress,1,Maple,3m,any,\nJo,dresses,2,Maple,3m,any,"
+  expect_refused(
+    OneBag { garments },
+    `garments.csv, line 4: "dress" and "dresses" look like one kind, so use one spelling`,
+  )
+}
+
+test "a wanted kind that no garment has is just short" {
+  expect OneBag { wanted: "bodysuit,7,any\ntrousers,3,any" }.run() == 0
+  expect Stdout.out.contains("Still needed\n  Jan 2027  3 × trousers\n  Feb 2027  3 × trousers\n\n")
+}
