@@ -34,6 +34,15 @@ spec fn are_unambiguous(wants: [Want]) -> Bool {
   }
 }
 
+// No name is another with "s" or "es" added.
+spec fn have_no_plural_pair(kinds: [Text]) -> Bool {
+  every one in kinds {
+    every other in kinds {
+      names.key(other) != names.key(one) + "s" and names.key(other) != names.key(one) + "es"
+    }
+  }
+}
+
 pub fn parse(sources: Sources) -> Lists {
   claim if succeeds { are_unambiguous(result.wants) }
   claim if succeeds {
@@ -45,6 +54,11 @@ pub fn parse(sources: Sources) -> Lists {
     have_clear_units(size_rows(sources.sizes), "from")
       and have_clear_units(size_rows(sources.sizes), "to")
       and have_clear_units(growth_rows(sources.growth), "length")
+  }
+
+  // No kind's garments go uncounted for being listed under its singular or its plural.
+  claim if succeeds {
+    have_no_plural_pair(result.wants.map(want => want.kind) + result.garments.map(one => one.kind))
   }
 
   seasons = parse_seasons(sources.seasons)

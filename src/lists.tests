@@ -1,4 +1,4 @@
-import ./fixtures { day, three_bags }
+import ./fixtures { day, no_bags, three_bags }
 
 type File = garments | sizes | growth | seasons | wanted
 
@@ -147,3 +147,81 @@ test "wherever a length is typed, it has the unit that it's given, or is 40 cm o
 }
 
 test "that holds at the limits" { expect_no_guess(each(1, 3999, 4000)) }
+
+table Stem     | typed: Str   | seen: Str {
+  cap          | "cap"        | "cap"
+  capitals     | "CAP"        | "cap"
+  two_words    | "sun cap"    | "sun cap"
+  accent       | "b\u{e9}r"   | "bér"
+  accent_apart | "BE\u{301}R" | "bér"
+}
+
+table Ending   | typed: Str  | seen: Str {
+  nothing      | ""          | ""
+  s            | "s"         | "s"
+  s_and_unseen | "S\u{200d}" | "s"
+  es           | "es"        | "es"
+  e            | "e"         | "e"
+  ss           | "ss"        | "ss"
+  sses         | "SSES"      | "sses"
+  apart        | " s"        | " s"
+}
+
+data Kind { stem: Stem, ending: Ending }
+
+fn Kind.typed(self) -> Text { @stem.typed + @ending.typed }
+
+fn Kind.is_plural_of(self, other: Kind) -> Bool {
+  @stem.seen == other.stem.seen
+    and (@ending.seen == other.ending.seen + "s" or @ending.seen == other.ending.seen + "es")
+}
+
+// Lists the first `wanted` of the kinds in wanted.csv, each for a month of its own, and the rest in
+// garments.csv.
+fn with_kinds(kinds: [Kind], wanted: Size) -> Sources {
+  var sources = no_bags()
+  for i, kind in kinds[..wanted] {
+    sources.seasons += "\nm{i},{i + 1},{i + 1}"
+    sources.wanted += "\n{kind.typed()},1,m{i}"
+  }
+
+  for kind in kinds[wanted..] { sources.garments += "\nJo,{kind.typed()},1,Wren,3m,any" }
+
+  sources
+}
+
+fn expect_first_pair_blamed(kinds: [Kind], wanted: Size) {
+  sources = with_kinds(kinds, wanted)
+  for i, kind in kinds {
+    earlier = kinds[..i].filter(other => kind.is_plural_of(other) or other.is_plural_of(kind))
+    if earlier.is_empty() { continue }
+    expect parse(sources) fails Mistake { file, line, message }
+      and file == (if i < wanted { "wanted.csv" } else { "garments.csv" })
+      and line == (if i < wanted { i + 2 } else { i - wanted + 2 })
+      and earlier.any(other => message.starts_with("\"{other.typed()}\" and \"{kind.typed()}\" "))
+    return
+  }
+
+  read = parse(sources)
+  expect Set.of(read.wants.map(want => want.kind) + read.garments.map(one => one.kind)).size
+    == Set.of(kinds.map(kind => kind.stem.seen + kind.ending.seen)).size
+}
+
+test "the first kind that's an earlier one's plural or singular is blamed, and no other" (
+  kinds: List<Kind>,
+  wanted: u8,
+) {
+  expect_first_pair_blamed(kinds, wanted % (min(kinds.size, 12) + 1))
+}
+
+test "that holds of any two endings, in either list or one in each" {
+  kinds = [
+    Kind { stem: :cap, ending: each(Ending.all) },
+    Kind { stem: :capitals, ending: each(Ending.all) },
+  ]
+  expect_first_pair_blamed(kinds, each(0, 1, 2))
+}
+
+test "bags may differ by a last s" {
+  expect complaint(:garments, "Anns,hat,1,Wren,3m,any") == "none"
+}
