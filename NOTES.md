@@ -18,9 +18,6 @@
   refuses a real note with a comma on its second line, which then has to be put on one line. The
   alternative is to refuse only a line with enough cells to be a whole row, which would let a stray
   quote hide a short one.
-- **Should a wanted kind that no garment has be pointed out?** Here it's just short, so "bodysuits"
-  in wanted.csv and "bodysuit" in garments.csv ask for seven more each month. The alternative is a
-  warning when two kinds are nearly the same.
 - **Should the pages scroll through a long estimate?** Here a timeline has 12 months, and a kind's
   counts have those that fit, which is 17 at 80 columns. Nothing marks that more follow. The month
   pages and the plan have them all.
@@ -36,6 +33,8 @@
 5. The bag to open next is one we haven't opened, and no other unopened bag is needed sooner.
 6. A mistake in our lists is pointed out by file and line. No row is skipped or guessed at, and the
    lists are never changed.
+7. No plan is ever made from a length with no unit that's above 0 and below 40, or from two kinds
+   that differ only by a last "s" or "es".
 
 ## Other rules
 - Of two bags that are needed on the same day, the one listed first in garments.csv is next. A bag
@@ -45,6 +44,8 @@
   a month.
 - Names match whatever their case, their kind or number of spaces, or characters that can't be seen,
   in opened.txt too. A bag or a kind keeps its first spelling.
+- Of two kinds that differ by a last "s" or "es", the later one's first row is blamed, going through
+  wanted.csv and then garments.csv.
 - A length is at most 250 cm, with at most two decimals, and a comma in it is a decimal mark. A
   count is at most 9999. Lengths are always shown in centimeters.
 - Rows of growth.csv may come in any order, but it needs two dates, none twice, and the baby can't

@@ -51,6 +51,11 @@ more. One that's above 0 and below 40 could be inches, so it's refused until you
 Write a date as `2027-03-25`. A garment's or a count's season is `any`, one from seasons.csv, or
 several, as in `spring+autumn`.
 
+Spell each kind one way. If one kind is another with "s" or "es" added, as with "Bodysuits" and
+"bodysuit", the lists are refused, whether the two are in one list or one in each. No other likeness
+is looked for, so "scarf" and "scarves" are two kinds, and so are "bodysuit" and "body suit". A
+wanted kind that no garment has is just short.
+
 A garment counts for a month if it fits, in season, on any day that's left of it. If you'd still run
 low for part of that month, the plan adds a warning such as `(no warm hat on 26 Mar)`. The last month
 is judged only up to the end of your estimate, and a garment that isn't outgrown by then is always
@@ -80,7 +85,8 @@ Proved of reading the lists, once a file has been split into rows and the sizes 
 - If the lists are accepted, each row of garments.csv is one garment, with the range that's listed
   for its own maker and label, and no kind has two wanted counts for one month.
 - They're never accepted while sizes.csv or growth.csv has a length with no unit that's above 0 and
-  below 40.
+  below 40, or while one kind is another with "s" or "es" added. That other lengths and kinds are
+  accepted is only tested.
 
 The proofs are about calls that return, and only the forecast is proved never to crash.
 

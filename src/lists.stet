@@ -19,10 +19,39 @@ type Sizes = Map<(Text, Text), Range>
 // By name key.
 type Seasons = Map<Text, Season>
 
-// Makes "Hat" and "hat" one name, spelled as it first was.
+// Makes "Ann" and "ann" one name, spelled as it first was.
 type Spellings { by_key: Map<Text, Text> = Map() }
 
 fn Spellings.settle(edit self, name: Str) -> Text { @by_key.get_or_insert(names.key(name), name) }
+
+// The kinds that have been read so far, by name key, each spelled as it first was.
+type Kinds { by_key: Map<Text, Text> = Map() }
+  claim every key, kind in @by_key { names.key(kind) == key }
+  claim every key, _ in @by_key {
+    every other, _ in @by_key { other != key + "s" and other != key + "es" }
+  }
+
+// Reads a row's kind. If an earlier row had its singular or its plural, only the parents can say
+// whether the two are one kind.
+fn Kinds.settle(edit self, row: Row) -> Text {
+  claim if succeeds { @by_key.has(names.key(result)) }
+  claim every known, _ in old @by_key { @by_key.has(known) }
+
+  kind = row.required("kind")
+  key = names.key(kind)
+  if @by_key.get(key) is some(first) { return first }
+  if (@with_or_without(key, "s") else @with_or_without(key, "es")) is some(other) {
+    fail row.mistake("\"{other}\" and \"{kind}\" look like one kind, so use one spelling")
+  }
+
+  @by_key[key] = kind
+  kind
+}
+
+// A kind whose key is this one with `ending` added, or taken off.
+fn Kinds.with_or_without(self, key: Str, ending: Str) -> Text? {
+  @by_key.get(key + ending) else @by_key.get(try key.strip_suffix(ending))
+}
 
 // No two rows give a count for the same kind in the same month.
 spec fn are_unambiguous(wants: [Want]) -> Bool {
@@ -62,7 +91,7 @@ pub fn parse(sources: Sources) -> Lists {
   }
 
   seasons = parse_seasons(sources.seasons)
-  var kinds = Spellings {}
+  var kinds = Kinds {}
   wants = parse_wants(sources.wanted, seasons, edit kinds)
   sizes = parse_sizes(sources.sizes)
   garments = parse_garments(garment_rows(sources.garments), sizes, seasons, edit kinds)
@@ -96,13 +125,13 @@ spec fn is_sized(one: Garment, row: Row, sizes: Sizes) -> Bool {
     and sizes.get((names.key(one.maker), names.key(one.label))) == one.range
 }
 
-fn parse_garments(
-  rows: [Row],
-  sizes: Sizes,
-  seasons: Seasons,
-  edit kinds: Spellings,
-) -> List<Garment> {
+fn parse_garments(rows: [Row], sizes: Sizes, seasons: Seasons, edit kinds: Kinds) -> List<Garment> {
   claim if succeeds { are_listed(result, rows, sizes) }
+  claim if succeeds {
+    every one in result { kinds.by_key.has(names.key(one.kind)) }
+  }
+
+  claim every known, _ in old kinds.by_key { kinds.by_key.has(known) }
 
   var bags = Spellings {}, garments = List<Garment>()
   for row in rows {
@@ -114,7 +143,7 @@ fn parse_garments(
       else fail row.mistake("the count has to be from 1 to 9999")
     garments.push(Garment {
       bag: bags.settle(row.required("bag")),
-      kind: kinds.settle(row.required("kind")),
+      kind: kinds.settle(row),
       count,
       maker,
       label,
@@ -188,14 +217,17 @@ fn parse_seasons(text: Str) -> Seasons {
   seasons
 }
 
-fn parse_wants(text: Str, seasons: Seasons, edit kinds: Spellings) -> List<Want> {
+fn parse_wants(text: Str, seasons: Seasons, edit kinds: Kinds) -> List<Want> {
   claim if succeeds { are_unambiguous(result) }
+  claim if succeeds {
+    every one in result { kinds.by_key.has(names.key(one.kind)) }
+  }
 
   var wants = List<Want>()
   for row in sheet.rows("wanted.csv", text, ["kind", "count", "season"]) {
     count = WantedCount.of(number_in(row, "count"))
       else fail row.mistake("the count has to be from 0 to 9999")
-    want = Want { kind: kinds.settle(row.required("kind")), season: season_in(row, seasons), count }
+    want = Want { kind: kinds.settle(row), season: season_in(row, seasons), count }
     if wants.any(other => other.kind == want.kind and other.season.overlaps(want.season)) {
       fail row.mistake("\"{want.kind}\" already has a count for some of these months")
     }
