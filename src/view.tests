@@ -1,6 +1,7 @@
 // A Session runs the view with no terminal.
 import io
-import ./fixtures { baby_folder, disk_with, no_bags, plan_on, three_bags }
+import ./fixtures { baby_folder, date, disk_with, no_bags, plan_on, three_bags }
+import ./folder { Folder }
 import ./model { Family, Model, Row, month_of }
 import ./lists
 
@@ -257,4 +258,39 @@ test "all that's known of the selected garment can be read, on every page" (
   }
 
   expect screen.contains("For any season. Wear it from 2 Mar 2027.") and screen.contains("q quit")
+}
+
+const example_files = embed "../example/"
+
+// Puts the example's lists in the folder, and loads them on 7 January 2027.
+fn load_example() -> App {
+  for (name, bytes) in example_files {
+    if name.ends_with(".csv") { io.save("baby/{name}", bytes) }
+  }
+
+  App.load(Folder { ..baby_folder(), fixed_date: date("2027-01-07") })
+}
+
+test "after a reload, o marks the bag that we were on, even if it has moved" {
+  var app = load_example()
+  expect press(edit app, "b{right}{right}").contains("Bag: Cousin Jo")
+  garments = io.read_text("baby/garments.csv")
+  jos = garments.lines().filter(line => line.starts_with("Cousin Jo,")).join("\n")
+  others = garments.lines().filter(line => not line.starts_with("Cousin Jo,")).join("\n")
+
+  io.save("baby/garments.csv", "{others}\n{jos}")
+  expect press(edit app, "ro").contains("Bag: Cousin Jo")
+  expect io.read_text("baby/opened.txt") == "Cousin Jo\n"
+
+  io.save("baby/garments.csv", others)
+  screen = press(edit app, "r")
+  expect screen.contains("Bag: Priya") and screen.ends_with("Reloaded. Cousin Jo is gone.")
+}
+
+test "a reload keeps the chosen month and kind" {
+  var app = load_example()
+  july = press(edit app, "m{right.repeat(6)}")
+  cardigans = press(edit app, "k{right.repeat(3)}r")
+  expect cardigans.contains("1 × cardigan, yellow") and cardigans.ends_with("Reloaded.")
+  expect press(edit app, "m") == july and july.contains(" JASONDJF ")
 }
