@@ -1,6 +1,7 @@
 // What's loaded, and where the parents are in it.
 import ./bags { Opening }
 import ./folder { Folder }
+import ./names
 import ./plan { Plan }
 
 pub table Page | key: Char | title: Str {
@@ -39,6 +40,8 @@ pub fn App.go_to(edit self, page: Page) {
 
 // Marks the chosen bag as opened, or as not. The screen changes only once that's saved.
 pub fn App.toggle_opened(edit self) {
+  claim before Folder.mark(_, marked, _) { marked == (old self).plan.bags[old @bag].name }
+
   name = @plan.bags[@bag].name
   is_opened = not @opened.has(name)
   @folder.mark(name, is_opened) catch e {
@@ -51,6 +54,12 @@ pub fn App.toggle_opened(edit self) {
 
 // Reads the lists and the date again. If a list has a mistake, the plan stays as it was.
 pub fn App.reload(edit self) {
+  // So long as the chosen bag is still listed, it's still the one that would be marked.
+  claim if (old self).plan.bags.get(old @bag) is some(chosen)
+      and @plan.bags.any(bag => names.key(bag.name) == names.key(chosen.name)) {
+    @bag < @plan.bags.size and names.key(@plan.bags[@bag].name) == names.key(chosen.name)
+  }
+
   fresh = App.load(@folder) catch e {
     @notice = "Not reloaded: {e}"
     return
