@@ -21,8 +21,6 @@
 - **Should the pages scroll through a long estimate?** Here a timeline has 12 months, and a kind's
   counts have those that fit, which is 17 at 80 columns. Nothing marks that more follow. The month
   pages and the plan have them all.
-- **Should a reload keep your place?** Here it keeps the page, and goes back to the first month,
-  kind and bag. The alternative is to find the same one again by its name.
 
 ## Rules that must always hold
 1. Whether a garment fits depends on its maker's length range, and never on the age on its label.
@@ -35,6 +33,7 @@
    lists are never changed.
 7. No plan is ever made from a length with no unit that's above 0 and below 40, or from two kinds
    that differ only by a last "s" or "es".
+8. After a reload, `o` marks the bag that we were on before it, so long as that bag is still listed.
 
 ## Other rules
 - Of two bags that are needed on the same day, the one listed first in garments.csv is next. A bag
@@ -58,6 +57,8 @@
   its file alone.
 - Only the first mistake is reported. At the start it ends the program with exit code 1. On a
   reload, the last good plan stays.
+- A reload selects the page's first garment again. A month's name includes its year.
+- Coming to the page of bags from another page chooses the bag to open next, if there is one.
 - Today is the local date when the lists were last loaded.
 - A bag shows as opened only once that's saved. A line in opened.txt for an unknown bag is kept.
 - No bag can be marked while opened.txt and a list are one file, through a link. A file that's a link

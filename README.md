@@ -32,6 +32,9 @@ for 80 by 24 or more.
 | `p` | quits, and prints the plan |
 | `q` | quits |
 
+A reload keeps the page and the chosen month, kind and bag, even if they've moved. One that's gone
+falls back to the first, and you're told so if it's the one on the page.
+
 ## The lists
 
 They're five CSV files in one folder, saved as UTF-8. The program writes only opened.txt, beside
@@ -88,6 +91,9 @@ Proved of reading the lists, once a file has been split into rows and the sizes 
   below 40, or while one kind is another with "s" or "es" added. That other lengths and kinds are
   accepted is only tested.
 
+Proved of a reload: the chosen bag is still chosen after it, so long as it's still listed, and
+marking saves the chosen bag's name and no other.
+
 The proofs are about calls that return, and only the forecast is proved never to crash.
 
 The compiler checks that only marking a bag writes to a file, and at run time any write but to
@@ -101,6 +107,8 @@ Only tested:
   count and season, and that every row of the other four lists is used.
 - Ties between bags or between worst days, and whether the reason for passing along is "outgrown"
   or "wrong season".
+- What each key does. So is that a reload keeps the page, month and kind, and what happens to a
+  choice that's gone.
 - Today's date, and saving opened bags, also with crashes and several writers.
 - That a list isn't changed through a link between it and opened.txt.
 - All that's shown or printed. On generated lists, an independent model is compared with the plan,

@@ -3,6 +3,7 @@ import ./bags { Opening }
 import ./folder { Folder }
 import ./names
 import ./plan { Plan }
+import ./words
 
 pub table Page | key: Char | title: Str {
   plan         | 'n'       | "Next"
@@ -65,5 +66,40 @@ pub fn App.reload(edit self) {
     return
   }
 
-  self = App { ..fresh, page: @page, notice: "Reloaded." }
+  var notice = "Reloaded."
+  if @chosen(@page) is some(name) and @find_again(@page, fresh.plan) is none {
+    notice += " {name} is gone."
+  }
+
+  // A choice that's gone falls back to the first.
+  self = App {
+    ..fresh,
+    page: @page,
+    month: @find_again(:months, fresh.plan) else 0,
+    kind: @find_again(:kinds, fresh.plan) else 0,
+    bag: @find_again(:bags, fresh.plan) else 0,
+    notice,
+  }
+}
+
+// The name of what's chosen on a page, if it has anything to choose from.
+fn App.chosen(self, page: Page) -> Text? {
+  match page {
+    :plan => none
+    :months => words.month_and_year(@plan.months[@month].month.name())
+    :kinds => @plan.kinds.get(@kind)
+    :bags => @plan.bags.get(@bag)?.name
+  }
+}
+
+// Where a newer plan has what's chosen on a page.
+fn App.find_again(self, page: Page, newer: Plan) -> Size? {
+  name = try @chosen(page)
+  key = names.key(name)
+  match page {
+    :plan => none
+    :months => newer.months.find_where(one => words.month_and_year(one.month.name()) == name)
+    :kinds => newer.kinds.find_where(kind => names.key(kind) == key)
+    :bags => newer.bags.find_where(bag => names.key(bag.name) == key)
+  }
 }
