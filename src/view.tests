@@ -294,3 +294,36 @@ test "a reload keeps the chosen month and kind" {
   expect cardigans.contains("1 × cardigan, yellow") and cardigans.ends_with("Reloaded.")
   expect press(edit app, "m") == july and july.contains(" JASONDJF ")
 }
+
+// The heading of the timelines, without its spaces.
+fn timeline_heading(screen: Str) -> Text {
+  headings = screen.cut_text("│ Garment Bag ").1 else panic("there's no table")
+  headings.cut_text(" To wear").0.replace(" ", "")
+}
+
+// The row of months over a kind's counts.
+fn counted_months(screen: Str) -> Text {
+  lines = screen.lines()
+  wanted = lines.find_where(line => line.starts_with("│ Wanted ")) else panic("there are no counts")
+  lines[wanted - 1].trim_prefix("│ ").trim_suffix(" │")
+}
+
+test "a timeline that stops before the plan does ends in …" {
+  (keys, heading) = each(
+    ("b", "JFMAMJJASOND…"),
+    ("k", "JFMAMJJASOND…"),
+    ("m{right}", "FMAMJJASONDJ…"),
+    ("m{right}{right}", "MAMJJASONDJF"),
+  )
+  var app = load_example()
+  expect timeline_heading(press(edit app, keys)) == heading
+}
+
+const year = "Jan Feb Mar Apr May Jun Jul Aug Sep Oct Nov Dec"
+
+test "so do a kind's counts" {
+  var app = load_example()
+  expect counted_months(press(edit app, "k")) == "{year} Jan Feb"
+  io.append_lines("baby/growth.csv", "2028-12-10,87\n")
+  expect counted_months(press(edit app, "r")) == "{year} Jan Feb Mar Apr …"
+}
