@@ -327,3 +327,60 @@ test "so do a kind's counts" {
   io.append_lines("baby/growth.csv", "2028-12-10,87\n")
   expect counted_months(press(edit app, "r")) == "{year} Jan Feb Mar Apr …"
 }
+
+type MonthCount = Int where 1 <= it <= 48
+type Columns = Int where 80 <= it <= 200
+
+// Loads a plan for this many months from January 2027. A crowded one has a table that scrolls, and
+// counts of six digits.
+fn load_months(months: MonthCount, is_crowded: Bool) -> App {
+  last = "{2027 + (months - 1) / 12}-{((months - 1) % 12 + 1).zero_pad(2)}-20"
+  rows = if is_crowded { "Jo,bib,9999,Wren,3m,any\n".repeat(20) } else { "Jo,bib,1,Wren,3m,any" }
+  sources = lists.Sources {
+    ..no_bags(),
+    garments: "bag,kind,count,maker,label,season\n{rows}",
+    sizes: "maker,label,from,to\nWren,3m,,99",
+    growth: "date,length\n2027-01-01,50\n{last},80",
+  }
+
+  App { folder: baby_folder(), plan: Frozen.of(plan_on("2027-01-07", sources)) }
+}
+
+fn expect_later_months_marked(
+  months: MonthCount,
+  chosen: Size,
+  columns: Columns,
+  is_crowded: Bool,
+) {
+  var app = load_months(months, is_crowded), session = ui.Session.new((columns, 24))
+  app.month = chosen
+  names = List.filled_by(months, month => "{year.words().list()[month % 12]}")
+  for (key, first) in [("m", chosen), ("b", 0), ("k", 0)] {
+    session.send_keys(key)
+    initials = names[first..].first_items(12).map(name => "{name[..1]}").join("")
+    expect timeline_heading(render(edit session, edit app))
+      == initials + if first + 12 < months { "…" } else { "" }
+  }
+
+  // The border, its padding and the word "Suitable" take 12 columns.
+  room = (columns - 12) / if is_crowded { 7 } else { 4 }
+  counted = counted_months(render(edit session, edit app))
+  if months <= room {
+    expect counted == names.join(" ")
+  } else {
+    expect [room, room - 1].any(shown => counted == "{names[..shown].join(" ")} …")
+  }
+}
+
+test "at any width, each row of months ends in … exactly when the plan has later ones" (
+  months: MonthCount,
+  choice: u8,
+  columns: Columns,
+  is_crowded: Bool,
+) {
+  expect_later_months_marked(months, choice % months, columns, is_crowded)
+}
+
+test "that holds where the months only just fit, and where they only just don't" {
+  expect_later_months_marked(each(12, 13, 17, 18, 22, 23), 0, each(80, 81, 82, 83, 99, 100), false)
+}
