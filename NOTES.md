@@ -18,9 +18,6 @@
   refuses a real note with a comma on its second line, which then has to be put on one line. The
   alternative is to refuse only a line with enough cells to be a whole row, which would let a stray
   quote hide a short one.
-- **Should the pages scroll through a long estimate?** Here a timeline has 12 months, and a kind's
-  counts have those that fit, which is 17 at 80 columns. Nothing marks that more follow. The month
-  pages and the plan have them all.
 
 ## Rules that must always hold
 1. Whether a garment fits depends on its maker's length range, and never on the age on its label.

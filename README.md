@@ -4,13 +4,16 @@ Browses bags of handed-down baby clothes by when they should fit, and whether th
 season by then. It tells you which bag to open next, what's still needed and what to pass along.
 
 ```
- Garment                          Bag          JFMAMJJASOND To wear
- 6 × bodysuit, white              Priya        ■··········· now
- 3 × bodysuit, wrap front         Priya        ············ outgrown
- 1 × cardigan, yellow             Priya        ■■■········· from 15 Jan 2027
- 2 × romper, lemons               Priya        □□□········· wrong season
+ Garment                         Bag          JFMAMJJASOND… To wear
+ 6 × bodysuit, white             Priya        ■···········  now
+ 3 × bodysuit, wrap front        Priya        ············  outgrown
+ 1 × cardigan, yellow            Priya        ■■■·········  from 15 Jan 2027
+ 2 × romper, lemons              Priya        □□□·········  wrong season
  ■ fits and suits   □ fits, out of season   · doesn't fit
 ```
+
+A timeline has up to 12 months, and a kind's counts have as many as fit. The heading of each ends in
+`…` if the plan has later months. The month pages have them all.
 
 ## Running it
 
@@ -113,4 +116,5 @@ Only tested:
 - That a list isn't changed through a link between it and opened.txt.
 - All that's shown or printed. On generated lists, an independent model is compared with the plan,
   with the printed plan word for word, and with the counts, timelines and advice on the month, kind
-  and bag pages. The rest of the screen is tested by examples.
+  and bag pages. The `…` for later months is tested on generated plans, at 80 to 200 columns. The
+  rest of the screen is tested by examples.

@@ -11,6 +11,7 @@ import ./supply { Supply }
 import ./words
 
 const supply_width = 36
+const more_months = " …"
 
 pub fn month_page(edit app: App) {
   plan = copy app.plan
@@ -74,7 +75,7 @@ pub fn kind_page(edit app: App) {
   garments(edit app, items.sorted_by(item => item.garment.range.shortest), 0)
 }
 
-// A column for each of the months that there's room for.
+// A column for each of the months that there's room for, and a mark if more follow.
 fn kind_counts(months: [MonthPlan], kind: Size) {
   headings = ["", "Wanted", "Suitable", "Short"]
   counts = months.map(planned => planned.supplies[kind])
@@ -86,7 +87,9 @@ fn kind_counts(months: [MonthPlan], kind: Size) {
     })
 
     ui.with_size(height: :fixed(headings.size), (columns, _) => ui.row(() => {
-      for planned in months.first_items(columns / width) {
+      has_more = months.size > columns / width
+      room = if has_more { max(columns - more_months.char_count(), 0) } else { columns }
+      for planned in months.first_items(room / width) {
         supply = planned.supplies[kind]
         name = words.short_month(planned.month.name().month)
         ui.column(width: :fixed(width), () => {
@@ -96,6 +99,8 @@ fn kind_counts(months: [MonthPlan], kind: Size) {
           ui.label("{supply.shortage}", style: supply_style(supply), align: :right)
         })
       }
+
+      if has_more { ui.label(more_months, style: styles.heading) }
     }))
   })
 }

@@ -31,11 +31,10 @@ fn mark(one: Garment, month: Month) -> Mark {
 
 // The timelines start at the month whose position is `first_month`. Returns the selected row.
 pub fn show(plan: Plan, items: [Item], first_month: Size, selected: Size) -> Size {
-  months = plan.months[first_month..].first_items(timeline_months)
   var row = selected
   ui.with_size((columns, _) => ui.panel("Garments", height: :fill, padding: (1, 0), () => {
     if items.is_empty() { return ui.text("None.", style: styles.muted) }
-    row = rows(plan, items, months, if columns >= wide_screen { 2 } else { 1 }, selected)
+    row = rows(plan, items, first_month, if columns >= wide_screen { 2 } else { 1 }, selected)
     legend()
   }))
 
@@ -43,14 +42,16 @@ pub fn show(plan: Plan, items: [Item], first_month: Size, selected: Size) -> Siz
   row
 }
 
-fn rows(plan: Plan, items: [Item], months: [MonthPlan], month_width: Size, selected: Size) -> Size {
+fn rows(plan: Plan, items: [Item], first_month: Size, month_width: Size, selected: Size) -> Size {
+  months = plan.months[first_month..].first_items(timeline_months)
   initials = months
     .map(one => words.short_month(one.month.name().month).first_bytes(1).pad_end(month_width))
     .join("")
+  heading = initials + if first_month + months.size < plan.months.size { "…" } else { "" }
   columns = [
     ui.TableColumn { title: "Garment" },
     ui.TableColumn { title: "Bag", width: :percent(18) },
-    ui.TableColumn { title: initials, width: :fixed(initials.size) },
+    ui.TableColumn { title: heading, width: :fixed(heading.char_count()) },
     ui.TableColumn { title: "To wear", width: :fixed("from 28 Feb 2027".size) },
   ]
   ui.table_list("garments", columns, items.size, selected, (row, column) => {
