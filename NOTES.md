@@ -1,23 +1,9 @@
 # Notes
 
 ## Open questions
-- **Does a garment that fits for only part of a month count for that month?** Here it does, if it
-  fits on any day of the month that's still to come. That can hide a gap, as when every sleepsuit
-  is outgrown on the 2nd. So the program also warns of the month's leanest day, whenever that day
-  is worse than the shortage says.
-- **What happens after the growth estimate ends?** Nothing is guessed. A garment that hasn't been
-  outgrown by then is kept, since its remaining fitting dates aren't all known.
-- **And before it starts?** Its first row is taken as the birth or the due date, so nothing is worn
-  or wanted before that.
-- **Where do seasons and wanted counts come from?** SPEC.md doesn't say. Both depend on the family
-  and where it lives, so the parents list them too.
-- **Which bag is "next"?** The unopened one with something to wear soonest, whether or not that kind
-  of garment is short. The parents mark bags as opened.
-- **Is a quoted cell that runs over several lines one row, or a stray quote?** CSV can't say. So that
-  no row is skipped, it's refused if more than one of the row's lines has a separator. That also
-  refuses a real note with a comma on its second line, which then has to be put on one line. The
-  alternative is to refuse only a line with enough cells to be a whole row, which would let a stray
-  quote hide a short one.
+- **Should an opened.txt whose lines end in CR alone be refused, as the five lists are?** Here it's
+  read as one line, so two or more bags in it count as unopened. The program never writes it that
+  way.
 
 ## Rules that must always hold
 1. Whether a garment fits depends on its maker's length range, and never on the age on its label.
@@ -33,7 +19,13 @@
 8. After a reload, `o` marks the bag that we were on before it, so long as that bag is still listed.
 
 ## Other rules
-- Of two bags that are needed on the same day, the one listed first in garments.csv is next. A bag
+- A garment that suits any remaining day of a month counts for that month. There's a warning of the
+  month's leanest day, whenever that day is worse than the shortage says.
+- Nothing is guessed before or after the estimate. Nothing is worn or wanted before its first date,
+  and a garment that isn't outgrown by its last is kept. A very long estimate is accepted.
+- The parents list the seasons and the wanted counts.
+- The next bag is the unopened one with something to wear soonest, whether or not that kind is
+  short. Of two that are needed on the same day, the one listed first in garments.csv is next. A bag
   with nothing to wear is never next.
 - Garments count toward a month whether or not their bag has been opened.
 - A kind with no row in wanted.csv for a month is wanted 0 times. Two rows for one kind can't share
@@ -49,6 +41,8 @@
 - Lists may be separated by commas, semicolons, tabs or bars, as their headings are. Other columns,
   blank rows and byte-order marks are ignored.
 - Files have to be UTF-8. Any other is refused, at its first line that isn't.
+- A row with separators on more than one of its lines is refused, since a stray quote could be
+  hiding a row. So is a list whose lines end in CR alone.
 - A quote that's left open is blamed on the line where its row starts.
 - A mistake that's in no one line, such as an empty file or an estimate that has ended, is given by
   its file alone.

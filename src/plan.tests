@@ -43,3 +43,8 @@ test "an estimate that has run out is refused" {
     ..,
   }
 }
+
+test "a very long estimate is accepted" {
+  sources = lists.Sources { ..three_bags(), growth: "date,length\n2027-01-01,50\n2126-12-31,180" }
+  expect plan_on("2027-01-07", sources).months.size == 1200
+}

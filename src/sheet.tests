@@ -55,6 +55,11 @@ test "a note that can't be told from a stray quote is refused with what to do ab
   expect complaint("name,note\nRex,\"from Gran\nbig, loud\"").contains("put it on one")
 }
 
+test "a file whose lines end in CR alone is refused" {
+  expect complaint(each("name\r", "name,note\rRex,shy\rTom,big\r"))
+    == "pets.csv, line 1: a CR isn't followed by an LF"
+}
+
 test "text that isn't UTF-8 is blamed on the first line that isn't" {
   latin_1: List<u8> = ['Z', 'o', 0xeb]
   (bytes, number) = each(
