@@ -94,8 +94,8 @@ Proved of reading the lists, once a file has been split into rows and the sizes 
   below 40, or while one kind is another with "s" or "es" added. That other lengths and kinds are
   accepted is only tested.
 
-Proved of a reload: the chosen bag is still chosen after it, so long as it's still listed, and
-marking saves the chosen bag's name and no other.
+Proved of a reload: the chosen bag is still chosen after it, so long as the new plan has that bag.
+Marking only ever asks to save the chosen bag. What's then written to opened.txt is only tested.
 
 The proofs are about calls that return, and only the forecast is proved never to crash.
 
