@@ -32,7 +32,7 @@ fn local_date() -> Date { zone.local(system.time_zone()).to_local(Clock.now()).d
 // The names of the plan's bags that opened.txt lists, one on each line.
 pub fn Folder.read_opened(self, plan: Plan) -> Set<Text> {
   text = @read("opened.txt") catch io.Error { reason: :missing, .. } { "" }
-  keys = Set.of(text.lines().map(name => names.key(name)))
+  keys = Set.of(sheet.plain_lines("opened.txt", text).map(name => names.key(name)))
   Set.of(plan.bags.map(bag => copy bag.name).filter(name => keys.has(names.key(name))))
 }
 
@@ -51,7 +51,7 @@ pub fn Folder.mark(self, bag: Str, is_opened: Bool) {
   io.update(@opened_file(), had => {
     text = sheet.decode("opened.txt", had else [])
     var kept = ""
-    for name in text.lines() {
+    for name in sheet.plain_lines("opened.txt", text) {
       if names.key(name) != names.key(bag) { kept += "{name}\n" }
     }
 

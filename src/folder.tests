@@ -24,6 +24,14 @@ test "a line that was pasted into opened.txt counts, and can be unmarked" {
   expect io.read_text("baby/opened.txt") == "Ann\n"
 }
 
+test "an opened.txt whose lines end in CR alone is neither read nor rewritten" {
+  (text, number) = each(("Ann\rBo\r", 1), ("Ann\r", 1), ("Ann\r\n\nBo\rCy\n", 3), ("Bo\r\r\n", 1))
+  io.save("baby/opened.txt", text)
+  expect opened() fails Mistake { file: "opened.txt", line, .. } and line == number
+  expect baby_folder().mark("Cy", true) fails Mistake { file: "opened.txt", .. }
+  expect io.read_text("baby/opened.txt") == text
+}
+
 test "marking a bag leaves the lists alone" {
   before = copy Fs.files
   baby_folder().mark("Ann", true)

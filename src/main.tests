@@ -70,6 +70,12 @@ test "so does a file that's saved as Latin-1, with its line" {
   expect Log.lines == ["nextbox: {file}, line 2: it isn't UTF-8, so save the file as UTF-8"]
 }
 
+test "so does an opened.txt whose lines end in CR alone" {
+  Fs.files["baby/opened.txt"] = copy "Jo\rSam\r".bytes
+  expect main() == 1 and Stdout.out.is_empty()
+  expect Log.lines == ["nextbox: opened.txt, line 1: a CR isn't followed by an LF"]
+}
+
 // The simulated clock starts at 09:00 UTC on 1 March 2027.
 test "without --today, the plan starts on the local date" {
   (zone, today) = each(("UTC", "1 Mar"), ("HST10", "28 Feb"))

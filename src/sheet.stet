@@ -24,6 +24,16 @@ pub fn decode(file: Str, bytes: [u8]) -> Text {
   fail Mistake { file, line: position + 1, message: "it isn't UTF-8, so save the file as UTF-8" }
 }
 
+// The lines of a file that isn't CSV. As in a list, they can't end in CR alone.
+pub fn plain_lines(file: Str, text: Str) -> List<Str> {
+  lines = text.lines()
+  if lines.find_where(line => line.has('\r')) is some(position) {
+    fail Mistake { file, line: position + 1, message: "{csv.ErrorKind.bare_cr.message()}" }
+  }
+
+  lines
+}
+
 // The first row has to name each of `columns`, and may name others.
 pub fn rows(file: Str, text: Str, columns: [Str]) -> List<Row> {
   lines = filled_lines(file, text, separator_of(text, columns))
