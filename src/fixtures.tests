@@ -61,6 +61,17 @@ pub fn three_bags() -> Sources {
   }
 }
 
+// Three vests are wanted, for a baby who grows 2 mm a day from 50 cm on 1 January 2027.
+pub fn two_vests() -> Sources {
+  Sources {
+    garments: "bag,kind,count,maker,label,season,note\nJo,vest,2,Lune,1m,any,",
+    sizes: "maker,label,from,to\nWren,newborn,,56\nWren,3m,55,62\nLune,1m,50,54",
+    growth: "date,length\n2027-01-01,50\n2027-03-02,62",
+    seasons: "season,from,to\nwinter,Dec,Feb\nspring,Mar,May",
+    wanted: "kind,count,season\nvest,3,any",
+  }
+}
+
 pub fn plan_on(today: Str, sources: Sources) -> Plan { Plan.new(lists.parse(sources), date(today)) }
 
 pub fn no_bags() -> Sources {

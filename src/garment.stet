@@ -7,6 +7,11 @@ import ./season { Season }
 // The body lengths that a maker says one of its sizes fits. Both ends are included.
 pub data Range { shortest: Length, longest: Length } where shortest < longest
 
+pub fn Range.has(self, length: Length) -> Bool { @shortest <= length <= @longest }
+
+// One row of sizes.csv, as it's spelled there.
+pub data ListedSize { maker: Text, label: Text, range: Range }
+
 pub type Count = Int where 1 <= it <= 9999
 
 // One row of the parents' list, which may stand for several garments that are alike.
@@ -32,7 +37,7 @@ pub fn Advice.is_pass_along(self) -> Bool { self is :outgrown | :out_of_season }
 // How many garments these rows stand for.
 pub fn total(garments: [Garment]) -> Int { garments.sum(one => one.count) }
 
-pub fn Garment.fits(self, length: Length) -> Bool { @range.shortest <= length <= @range.longest }
+pub fn Garment.fits(self, length: Length) -> Bool { @range.has(length) }
 
 pub fn Garment.suits(self, day: Day) -> Bool {
   claim result

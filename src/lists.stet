@@ -1,6 +1,6 @@
 // Reads the parents' five lists, and checks them against each other.
 import time { Date }
-import ./garment { Count, Garment, Range }
+import ./garment { Count, Garment, ListedSize, Range }
 import ./growth { Day, Estimate }
 import ./length { Length }
 import ./names
@@ -11,10 +11,15 @@ import ./supply { Want, WantedCount }
 // The text of each file.
 pub data Sources { garments: Text, sizes: Text, growth: Text, seasons: Text, wanted: Text }
 
-pub data Lists { garments: List<Garment>, estimate: Estimate, wants: List<Want> }
+pub data Lists {
+  garments: List<Garment>,
+  estimate: Estimate,
+  wants: List<Want>,
+  sizes: List<ListedSize>,
+}
 
 // By the name keys of the maker and the label.
-type Sizes = Map<(Text, Text), Range>
+type Sizes = Map<(Text, Text), ListedSize>
 
 // By name key.
 type Seasons = Map<Text, Season>
@@ -95,7 +100,8 @@ pub fn parse(sources: Sources) -> Lists {
   wants = parse_wants(sources.wanted, seasons, edit kinds)
   sizes = parse_sizes(sources.sizes)
   garments = parse_garments(garment_rows(sources.garments), sizes, seasons, edit kinds)
-  Lists { garments, estimate: parse_estimate(growth_rows(sources.growth)), wants }
+  estimate = parse_estimate(growth_rows(sources.growth))
+  Lists { garments, estimate, wants, sizes: sizes.values() }
 }
 
 fn garment_rows(text: Str) -> List<Row> {
@@ -122,7 +128,7 @@ spec fn are_listed(garments: [Garment], rows: [Row], sizes: Sizes) -> Bool {
 spec fn is_sized(one: Garment, row: Row, sizes: Sizes) -> Bool {
   row.optional("maker") == one.maker
     and row.optional("label") == one.label
-    and sizes.get((names.key(one.maker), names.key(one.label))) == one.range
+    and sizes.get((names.key(one.maker), names.key(one.label)))?.range == one.range
 }
 
 fn parse_garments(rows: [Row], sizes: Sizes, seasons: Seasons, edit kinds: Kinds) -> List<Garment> {
@@ -137,7 +143,7 @@ fn parse_garments(rows: [Row], sizes: Sizes, seasons: Seasons, edit kinds: Kinds
   for row in rows {
     maker = row.required("maker")
     label = row.required("label")
-    range = sizes.get((names.key(maker), names.key(label)))
+    size = sizes.get((names.key(maker), names.key(label)))
       else fail row.mistake("sizes.csv has no lengths for {maker} \"{label}\"")
     count = Count.of(if row.optional("count") is none { 1 } else { number_in(row, "count") })
       else fail row.mistake("the count has to be from 1 to 9999")
@@ -147,7 +153,7 @@ fn parse_garments(rows: [Row], sizes: Sizes, seasons: Seasons, edit kinds: Kinds
       count,
       maker,
       label,
-      range,
+      range: size.range,
       season: season_in(row, seasons),
       note: row.optional("note") else "",
     })
@@ -163,14 +169,15 @@ fn parse_sizes(text: Str) -> Sizes {
 
   var sizes: Sizes = Map()
   for row in size_rows(text) {
-    key = (names.key(row.required("maker")), names.key(row.required("label")))
+    (maker, label) = (row.required("maker"), row.required("label"))
+    key = (names.key(maker), names.key(label))
     if sizes.has(key) { fail row.mistake("this maker and label are listed twice") }
 
     // A first size is often given as "up to" some length.
     shortest = if row.optional("from") is none { 0 } else { length_in(row, "from") }
     longest = length_in(row, "to")
     if shortest >= longest { fail row.mistake("\"from\" has to be less than \"to\"") }
-    sizes[key] = Range { shortest, longest }
+    sizes[key] = ListedSize { maker, label, range: Range { shortest, longest } }
   }
 
   sizes

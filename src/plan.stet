@@ -4,6 +4,7 @@ import ./bags { Bag, Item, Opening }
 import ./growth { Day, Estimate, Forecast }
 import ./lists { Lists }
 import ./sheet { Mistake }
+import ./shopping { Line }
 import ./supply { Month, Supply }
 
 // `supplies` has an entry for each of the plan's kinds, in the same order.
@@ -17,6 +18,7 @@ pub type Plan {
   pub readonly bags: List<Bag>,
   pub readonly kinds: List<Text>,
   pub readonly months: List<MonthPlan>,
+  pub readonly shopping: List<Line>,
 }
   claim every item in @items { is_advised(item, @days) }
   claim bags.are_bags_of(@bags, @items)
@@ -121,7 +123,8 @@ pub fn Plan.new(lists: Lists, today: Date) -> Plan {
 
   // The first suitable day in the forecast is also the earliest.
   prove every item in items { is_advised(item, days) } by { growth.dates_count_up(days) }
-  Plan { today, days, items, bags: bags.pack(items), kinds, months }
+  to_buy = shopping.list(days, lists.garments, lists.wants, lists.sizes)
+  Plan { today, days, items, bags: bags.pack(items), kinds, months, shopping: to_buy }
 }
 
 pub fn Plan.last_date(self) -> Date { @days[@days.size - 1].date }

@@ -89,9 +89,7 @@ pub fn Month.supply(self, kind: Str, garments: [Garment], wants: [Want]) -> Supp
     every day in @days { wearable(kind, garments, day) >= result.wanted }
   }
 
-  calendar_month = @name().month
-  wanted =
-    wants.first_where(want => want.kind == kind and want.season.has(calendar_month))?.count else 0
+  wanted = wanted_in(@name().month, kind, wants)
   suiting = garments.filter(one => one.kind == kind and @is_suited_by(one))
   suitable = total(suiting)
   leanest = @leanest_day(suiting)
@@ -103,6 +101,10 @@ pub fn Month.supply(self, kind: Str, garments: [Garment], wants: [Want]) -> Supp
     shortage: max(wanted - suitable, 0),
     lean_day: if leanest.count < min(wanted, suitable) { leanest } else { none },
   }
+}
+
+pub fn wanted_in(month: time.Month, kind: Str, wants: [Want]) -> WantedCount {
+  wants.first_where(want => want.kind == kind and want.season.has(month))?.count else 0
 }
 
 // The earliest of the days on which the fewest garments suit.
@@ -118,7 +120,7 @@ fn Month.leanest_day(self, garments: [Garment]) -> LeanDay {
     else panic("a month has days")
 }
 
-fn count_on(day: Day, garments: [Garment]) -> Int {
+pub fn count_on(day: Day, garments: [Garment]) -> Int {
   garments.sum(one => if one.suits(day) { one.count } else { 0 })
 }
 
