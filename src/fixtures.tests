@@ -72,6 +72,22 @@ pub fn two_vests() -> Sources {
   }
 }
 
+const example_garments: Str = embed "../example/garments.csv"
+const example_sizes: Str = embed "../example/sizes.csv"
+const example_growth: Str = embed "../example/growth.csv"
+const example_seasons: Str = embed "../example/seasons.csv"
+const example_wanted: Str = embed "../example/wanted.csv"
+
+pub fn example() -> Sources {
+  Sources {
+    garments: example_garments,
+    sizes: example_sizes,
+    growth: example_growth,
+    seasons: example_seasons,
+    wanted: example_wanted,
+  }
+}
+
 pub fn plan_on(today: Str, sources: Sources) -> Plan { Plan.new(lists.parse(sources), date(today)) }
 
 pub fn no_bags() -> Sources {

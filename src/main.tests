@@ -101,6 +101,9 @@ const one_bag_plan = """
   Still needed
     Nothing, up to 28 Feb 2027.
 
+  To buy
+    Nothing, up to 28 Feb 2027.
+
   Pass along
     Nothing yet.
 

@@ -52,6 +52,11 @@ fn measure(hundredths: Int, unit: Str) -> Measure {
   }
 }
 
+fn Measure.in_cm(self) -> Text {
+  tenths = (@exact + 500) / 1000
+  "{tenths / 10}.{tenths % 10}".trim_suffix(".0")
+}
+
 fn Spell.has(self, on: Date) -> Bool { (on.month - @first).floor_mod(12) < @months }
 
 fn Spell.typed(self) -> Text { "{@first},{(@first + @months - 2) % 12 + 1}" }
@@ -153,6 +158,9 @@ pub fn Family.plan(self) -> Plan { plan_on("{@date_at(@age_today())}", @sources(
 // A row of garments.csv, with the remaining dates on which it fits and on which it can be worn.
 pub data Row { piece: Piece, size: Text, fitting: Set<Date>, worn: Set<Date>, verdict: Verdict }
 
+// A row of sizes.csv, with the remaining dates on which it fits.
+pub data Offer { name: Text, to: Int, fitting: Set<Date> }
+
 pub type Verdict = wear | keep | outgrown | wrong_season
 
 // One kind in one month. `warning` has the leanest day, and how many suit it.
@@ -162,13 +170,14 @@ pub data Model {
   today: Date,
   dates: List<Date>,
   rows: List<Row>,
+  offers: List<Offer>,
   wishes: List<Wish>,
   opened: List<Name>,
 }
 
 pub fn Family.model(self) -> Model {
   last_age = @figure(@spurts.size).0
-  var days = List<(Date, Int)>(), rows = List<Row>()
+  var days = List<(Date, Int)>(), rows = List<Row>(), offers = List<Offer>()
   for age in max(@age_today(), 0)..=last_age { days.push((@date_at(age), @length_at(age))) }
   for i, piece in @pieces {
     (from, to) = @range(piece)
@@ -185,6 +194,8 @@ pub fn Family.model(self) -> Model {
     }
 
     (maker, label) = maker_and_label(i)
+    range = (if from.exact == 0 { "up to " } else { "{from.in_cm()}–" }) + "{to.in_cm()} cm"
+    offers.push(Offer { name: "{maker} {label} ({range})", to: to.exact, fitting: Set.of(fitting) })
     rows.push(Row {
       piece,
       size: "{maker} {label}",
@@ -198,6 +209,7 @@ pub fn Family.model(self) -> Model {
     today: @date_at(@age_today()),
     dates: days.map(day => day.0),
     rows,
+    offers,
     wishes: @listed_wishes(),
     opened: @opened,
   }
@@ -266,7 +278,7 @@ pub fn Model.verdict(self, row: Row) -> Text {
   }
 }
 
-// Each of the three answers is a list of headings, with the lines that go under each.
+// Each answer is a list of headings, with the lines that go under each.
 pub type Answer = List<(Text, List<Text>)>
 
 pub fn Model.open_next(self) -> Answer {
@@ -296,6 +308,69 @@ pub fn Model.still_needed(self) -> Answer {
 
     lines = shortages + warnings
     if not lines.is_empty() { answer.push(("{month_of(month[0])} {month[0].year}", lines)) }
+  }
+
+  answer
+}
+
+// How many more of a kind it would take to have enough on this date, with these bought.
+fn Model.missing(self, kind: Name, on: Date, bought: [(Offer, Int)]) -> Int {
+  wanted = @wishes.filter(wish => wish.kind == kind and wish.season.has(on)).sum(wish => wish.count)
+  owned = @rows.filter(row => row.piece.kind == kind and row.worn.has(on))
+  wanted
+    - owned.sum(row => row.piece.count)
+    - bought.sum(((offer, count)) => if offer.fitting.has(on) { count } else { 0 })
+}
+
+// One kind's lines to buy, by date.
+fn Model.lines_to_buy(self, kind: Name) -> Map<Date, Text> {
+  var bought = List<(Offer, Int)>(), first_dates = List<Date>(), unsized = Set<Date>()
+  for on in @dates {
+    missing = @missing(kind, on, bought)
+    if missing <= 0 { continue }
+    var best: Offer? = none
+    for offer in @offers {
+      if offer.fitting.has(on) and offer.to > (best?.to else 0) { best = offer }
+    }
+
+    chosen = best else {
+      _ = unsized.add(on)
+      continue
+    }
+
+    if bought.find_where(((offer, _)) => offer.name == chosen.name) is some(at) {
+      bought[at].1 += missing
+    } else {
+      bought.push((chosen, missing))
+      first_dates.push(on)
+    }
+  }
+
+  var lines = Map<Date, Text>()
+  for at, (offer, count) in bought {
+    days = offer.fitting.count(on => @missing(kind, on, bought[..at]) > 0)
+    lines[first_dates[at]] = "{count} × {kind.name}, {offer.name}, {lasting(days)}"
+  }
+
+  for run in @dates.split_where(on => not unsized.has(on)) {
+    if run.size > 0 {
+      lines[run[0]] = "{kind.name}, no size listed, {lasting(run.size)}"
+    }
+  }
+
+  lines
+}
+
+fn lasting(days: Int) -> Text {
+  if days == 1 { "for 1 day" } else { "for {days} days" }
+}
+
+pub fn Model.to_buy(self) -> Answer {
+  by_kind = @kinds().map(kind => @lines_to_buy(kind))
+  var answer: Answer = []
+  for on in @dates {
+    lines = by_kind.filter(dated => dated.has(on)).map(dated => copy dated[on])
+    if not lines.is_empty() { answer.push((@starting(on), lines)) }
   }
 
   answer

@@ -1,11 +1,11 @@
-// The three answers: which bag to open next, what's still needed and what can be passed along.
+// The answers: which bag to open next, what's still needed, what to buy and what to pass along.
 import unicode
 import ./bags { Bag }
 import ./garment { Garment, total }
 import ./plan { MonthPlan, Plan }
 import ./words
 
-// A bag or a month, and what there is to say about it.
+// A bag, a month or a date, and what there is to say about it.
 pub data Entry { heading: Text, lines: List<Text> }
 
 pub data Section { title: Text, entries: List<Entry>, if_empty: Text }
@@ -32,9 +32,10 @@ fn tally(garments: [Garment]) -> Text {
 
 pub fn still_needed(plan: Plan) -> Section {
   entries = plan.months.map(needs).filter(entry => not entry.lines.is_empty())
-  if_empty = "Nothing, up to {words.full_date(plan.last_date())}."
-  Section { title: "Still needed", entries, if_empty }
+  Section { title: "Still needed", entries, if_empty: nothing_needed(plan) }
 }
+
+pub fn nothing_needed(plan: Plan) -> Text { "Nothing, up to {words.full_date(plan.last_date())}." }
 
 fn needs(planned: MonthPlan) -> Entry {
   shortages = planned.supplies
@@ -44,6 +45,15 @@ fn needs(planned: MonthPlan) -> Entry {
     supply => supply.lean_day.map(lean => "({words.warning(supply.kind, lean)})")
   )
   Entry { heading: words.month_and_year(planned.month.name()), lines: shortages + warnings }
+}
+
+fn to_buy(plan: Plan) -> Section {
+  entries = plan.shopping.chunks_by(line => line.date).map(lines => Entry {
+    heading: words.starting(lines[0].date, plan.today),
+    lines: lines.map(line => words.shopping_line(line)),
+  })
+
+  Section { title: "To buy", entries, if_empty: nothing_needed(plan) }
 }
 
 pub fn pass_along(plan: Plan) -> Section {
@@ -64,7 +74,7 @@ fn spares(plan: Plan, bag: Bag) -> Entry {
 pub fn text(plan: Plan, opened: Set<Text>) -> Text {
   var out =
     "Baby clothes from {words.full_date(plan.today)} to {words.full_date(plan.last_date())}\n"
-  for section in [open_next(plan, opened), still_needed(plan), pass_along(plan)] {
+  for section in [open_next(plan, opened), still_needed(plan), to_buy(plan), pass_along(plan)] {
     out += "\n{section.title}\n"
     if section.entries.is_empty() { out += "  {section.if_empty}\n" }
     width = section.entries.map(entry => unicode.display_width(entry.heading)).max() else 0

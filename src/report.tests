@@ -1,8 +1,8 @@
-import ./fixtures { no_bags, plan_on, three_bags }
+import ./fixtures { example, no_bags, plan_on, three_bags, two_vests }
 import ./lists
 import ./model { Answer, Family, written }
 
-test "the report gives the next bag, the shortages and what to pass along" {
+test "the report gives the next bag, the shortages, what to buy and what to pass along" {
   expected = """
     Baby clothes from 20 Feb 2027 to 28 Oct 2027
 
@@ -19,6 +19,12 @@ test "the report gives the next bag, the shortages and what to pass along" {
       Aug 2027  4 × bodysuit
       Sep 2027  4 × bodysuit
       Oct 2027  4 × bodysuit
+
+    To buy
+      now              1 × bodysuit, Lune 3m (54–60 cm), for 10 days
+                       1 × coat, Lune 3m (54–60 cm), for 9 days
+      from 2 May 2027  4 × bodysuit, Wren 6m (62–68 cm), for 60 days
+      from 1 Jul 2027  bodysuit, no size listed, for 120 days
 
     Pass along
       Ann  1 × coat, red (wren 6M): wrong season
@@ -49,6 +55,9 @@ test "an empty section says so" {
     Still needed
       Nothing, up to 28 Oct 2027.
 
+    To buy
+      Nothing, up to 28 Oct 2027.
+
     Pass along
       Nothing yet.
 
@@ -56,11 +65,11 @@ test "an empty section says so" {
   expect text(plan_on("2027-02-20", no_bags()), Set()) == expected
 }
 
-// The model's headings in one answer are all of one width.
 fn printed(title: Str, answer: Answer, if_empty: Str) -> Text {
   if answer.is_empty() { return "\n{title}\n  {if_empty}\n" }
+  width = answer.map(((heading, _)) => heading.size).max() else 0
   entries = answer.map(((heading, lines)) => {
-    "  {heading}  " + lines.join("\n" + " ".repeat(heading.size + 4))
+    "  {heading.pad_end(width)}  " + lines.join("\n" + " ".repeat(width + 4))
   })
 
   "\n{title}\n{entries.join("\n")}\n"
@@ -73,6 +82,7 @@ test "the printed plan says what the model works out, word for word" (family: Fa
     == "Baby clothes from {written(model.today)} to {end}\n"
       + printed("Open next", model.open_next(), "No unopened bag has anything to wear by {end}.")
       + printed("Still needed", model.still_needed(), "Nothing, up to {end}.")
+      + printed("To buy", model.to_buy(), "Nothing, up to {end}.")
       + printed("Pass along", model.pass_along(), "Nothing yet.")
 }
 
@@ -85,4 +95,36 @@ test "a kind that was pasted with a character that can't be seen isn't short" {
   }
 
   expect still_needed(plan_on("2027-02-20", sources)).entries == []
+}
+
+test "the example's shopping list comes between what's needed and what to pass along" {
+  expected = """
+    To buy
+      now               3 × trousers, Petit Lune 3 months (54–60 cm), for 17 days
+                        2 × cardigan, Petit Lune 3 months (54–60 cm), for 53 days
+                        1 × warm hat, Petit Lune 3 months (54–60 cm), for 8 days
+                        1 × snowsuit, Petit Lune 3 months (54–60 cm), for 17 days
+      from 1 Mar 2027   2 × bodysuit, Petit Lune 6 months (60–67 cm), for 9 days
+      from 26 Mar 2027  1 × warm hat, Little Wren 3-6 months (61–68 cm), for 6 days
+      from 1 Jul 2027   3 × romper, Nordvik 74 (68–74 cm), for 61 days
+      from 15 Oct 2027  3 × bodysuit, Little Wren 9-12 months (72–80 cm), for 22 days
+      from 29 Nov 2027  1 × sleepsuit, Little Wren 9-12 months (72–80 cm), for 93 days
+    """
+  sections = text(plan_on("2027-01-07", example()), Set()).split_text("\n\n").list()
+  expect sections[2].starts_with("Still needed\n") and sections[4].starts_with("Pass along\n")
+  expect sections[3] == expected
+}
+
+test "a line gives a first size's range, the days that no size fits, and one day as such" {
+  (from, gap, date, days) = each(("58", "9 days", "10 Feb", 21), ("56.4", "1 day", "2 Feb", 29))
+  var sources = two_vests()
+  sources.sizes = sources.sizes.replace("55,62", "{from},62")
+  expect to_buy(plan_on("2027-01-07", sources)).entries == [
+    Entry { heading: "now", lines: ["3 × vest, Wren newborn (up to 56 cm), for 25 days"] },
+    Entry { heading: "from 1 Feb 2027", lines: ["vest, no size listed, for {gap}"] },
+    Entry {
+      heading: "from {date} 2027",
+      lines: ["3 × vest, Wren 3m ({from}–62 cm), for {days} days"],
+    },
+  ]
 }

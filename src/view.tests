@@ -1,6 +1,6 @@
 // A Session runs the view with no terminal.
 import io
-import ./fixtures { baby_folder, date, disk_with, no_bags, plan_on, three_bags }
+import ./fixtures { baby_folder, date, disk_with, example, no_bags, plan_on, three_bags }
 import ./folder { Folder }
 import ./model { Family, Model, Row, month_of }
 import ./lists
@@ -260,14 +260,9 @@ test "all that's known of the selected garment can be read, on every page" (
   expect screen.contains("For any season. Wear it from 2 Mar 2027.") and screen.contains("q quit")
 }
 
-const example_files = embed "../example/"
-
 // Puts the example's lists in the folder, and loads them on 7 January 2027.
 fn load_example() -> App {
-  for (name, bytes) in example_files {
-    if name.ends_with(".csv") { io.save("baby/{name}", bytes) }
-  }
-
+  Fs.files = disk_with(example()).files
   App.load(Folder { ..baby_folder(), fixed_date: date("2027-01-07") })
 }
 

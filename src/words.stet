@@ -3,6 +3,7 @@ import time { Date, YearMonth }
 import ./garment { Advice, Garment }
 import ./length { Length, in_cm }
 import ./season { Season }
+import ./shopping { Line, Purchase }
 import ./supply { LeanDay }
 
 pub fn short_month(month: time.Month) -> Text { time.month_names[month - 1].first_bytes(3) }
@@ -41,6 +42,17 @@ pub fn description(one: Garment) -> Text {
 }
 
 pub fn size_label(one: Garment) -> Text { "{one.maker} {one.label}" }
+
+pub fn purchase(kind: Str, one: Purchase) -> Text {
+  size = one.size
+  range = lengths(size.range.shortest, size.range.longest)
+  "{counted(one.count, kind)}, {size.maker} {size.label} ({range})"
+}
+
+pub fn shopping_line(line: Line) -> Text {
+  what = line.purchase.map(one => purchase(line.kind, one)) else "{line.kind}, no size listed"
+  "{what}, for {line.days} {if line.days == 1 { "day" } else { "days" }}"
+}
 
 pub fn starting(date: Date, today: Date) -> Text {
   if date == today { "now" } else { "from {full_date(date)}" }

@@ -20,3 +20,6 @@ grep -q 'bag 0  needed from 1 Jan 2028, for 25 × kind 0' plan.txt
 test "$(grep -c 'wrong season$' plan.txt)" = 5000
 test "$(grep -c ' 101 × kind 0$' plan.txt)" = 12
 test "$(grep -c ' 1 × kind 0$' plan.txt)" = 36
+grep -q 'kind 0, no size listed, for 113 days$' plan.txt
+grep -q '101 × kind 0, Wren small (58–68 cm), for 140 days$' plan.txt
+grep -q '1 × kind 0, Wren large (76–110 cm), for 1096 days$' plan.txt
