@@ -10,6 +10,7 @@ pub table Page | key: Char | title: Str {
   months       | 'm'       | "Months"
   kinds        | 'k'       | "Kinds"
   bags         | 'b'       | "Bags"
+  shopping     | 's'       | "Shopping"
 }
 
 pub data App {
@@ -20,7 +21,7 @@ pub data App {
   month: Size = 0,
   kind: Size = 0,
   bag: Size = 0,
-  row: Size = 0,         // the selected garment on this page
+  row: Size = 0,         // the selected garment or line on this page
   notice: Text? = none,  // shown until the next key
   prints_on_exit: Bool = false,
 }
@@ -85,7 +86,7 @@ pub fn App.reload(edit self) {
 // The name of what's chosen on a page, if it has anything to choose from.
 fn App.chosen(self, page: Page) -> Text? {
   match page {
-    :plan => none
+    :plan | :shopping => none
     :months => words.month_and_year(@plan.months[@month].month.name())
     :kinds => @plan.kinds.get(@kind)
     :bags => @plan.bags.get(@bag)?.name
@@ -97,7 +98,7 @@ fn App.find_again(self, page: Page, newer: Plan) -> Size? {
   name = try @chosen(page)
   key = names.key(name)
   match page {
-    :plan => none
+    :plan | :shopping => none
     :months => newer.months.find_where(one => words.month_and_year(one.month.name()) == name)
     :kinds => newer.kinds.find_where(kind => names.key(kind) == key)
     :bags => newer.bags.find_where(bag => names.key(bag.name) == key)

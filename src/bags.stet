@@ -2,6 +2,9 @@
 import time { Date }
 import ./garment { Advice, Garment }
 
+// The bag for what the parents have bought.
+pub const bought = "Bought"
+
 pub data Item { garment: Garment, advice: Advice }
 
 pub data Bag { name: Text, items: List<Item> }

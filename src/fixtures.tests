@@ -106,6 +106,7 @@ pub fn disk_with(sources: Sources) -> FakeDisk {
   disk.files["baby/growth.csv"] = copy sources.growth.bytes
   disk.files["baby/seasons.csv"] = copy sources.seasons.bytes
   disk.files["baby/wanted.csv"] = copy sources.wanted.bytes
+  if sources.bought is some(bought) { disk.files["baby/bought.csv"] = copy bought.bytes }
   disk
 }
 

@@ -16,6 +16,7 @@ pub data Folder { path: Path, fixed_date: Date? }
 pub fn Folder.read_plan(self) -> Plan {
   sources = Sources {
     garments: @read("garments.csv"),
+    bought: @read_if_there("bought.csv"),
     sizes: @read("sizes.csv"),
     growth: @read("growth.csv"),
     seasons: @read("seasons.csv"),
@@ -27,11 +28,15 @@ pub fn Folder.read_plan(self) -> Plan {
 
 fn Folder.read(self, file: Str) -> Text { sheet.decode(file, io.read("{@path}/{file}")) }
 
+fn Folder.read_if_there(self, file: Str) -> Text? {
+  @read(file) catch io.Error { reason: :missing, .. } { return none }
+}
+
 fn local_date() -> Date { zone.local(system.time_zone()).to_local(Clock.now()).date }
 
 // The names of the plan's bags that opened.txt lists, one on each line.
 pub fn Folder.read_opened(self, plan: Plan) -> Set<Text> {
-  text = @read("opened.txt") catch io.Error { reason: :missing, .. } { "" }
+  text = @read_if_there("opened.txt") else ""
   keys = Set.of(sheet.plain_lines("opened.txt", text).map(name => names.key(name)))
   Set.of(plan.bags.map(bag => copy bag.name).filter(name => keys.has(names.key(name))))
 }

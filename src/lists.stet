@@ -1,5 +1,6 @@
-// Reads the parents' five lists, and checks them against each other.
+// Reads the parents' five lists and what they've bought, and checks them against each other.
 import time { Date }
+import ./bags
 import ./garment { Count, Garment, ListedSize, Range }
 import ./growth { Day, Estimate }
 import ./length { Length }
@@ -8,8 +9,17 @@ import ./season { Season }
 import ./sheet { Mistake, Row }
 import ./supply { Want, WantedCount }
 
-// The text of each file.
-pub data Sources { garments: Text, sizes: Text, growth: Text, seasons: Text, wanted: Text }
+// The text of each file. There's no bought.csv until something has been bought.
+pub data Sources {
+  garments: Text,
+  bought: Text? = none,
+  sizes: Text,
+  growth: Text,
+  seasons: Text,
+  wanted: Text,
+}
+
+const bought_columns: List<Str> = ["kind", "count", "maker", "label", "season"]
 
 pub data Lists {
   garments: List<Garment>,
@@ -80,7 +90,11 @@ spec fn have_no_plural_pair(kinds: [Text]) -> Bool {
 pub fn parse(sources: Sources) -> Lists {
   claim if succeeds { are_unambiguous(result.wants) }
   claim if succeeds {
-    are_listed(result.garments, garment_rows(sources.garments), parse_sizes(sources.sizes))
+    are_listed(
+      result.garments,
+      garment_rows(sources.garments) + bought_rows(sources.bought),
+      parse_sizes(sources.sizes),
+    )
   }
 
   // No plan rests on a guess at a length's unit.
@@ -99,13 +113,21 @@ pub fn parse(sources: Sources) -> Lists {
   var kinds = Kinds {}
   wants = parse_wants(sources.wanted, seasons, edit kinds)
   sizes = parse_sizes(sources.sizes)
-  garments = parse_garments(garment_rows(sources.garments), sizes, seasons, edit kinds)
+  var bag_names = Spellings {}
+  given = parse_garments(garment_rows(sources.garments), sizes, seasons, edit kinds, edit bag_names)
+  bought = parse_garments(bought_rows(sources.bought), sizes, seasons, edit kinds, edit bag_names)
   estimate = parse_estimate(growth_rows(sources.growth))
-  Lists { garments, estimate, wants, sizes: sizes.values() }
+  Lists { garments: given + bought, estimate, wants, sizes: sizes.values() }
 }
 
 fn garment_rows(text: Str) -> List<Row> {
   sheet.rows("garments.csv", text, ["bag", "kind", "count", "maker", "label", "season"])
+}
+
+// These are like the rows of garments.csv, and are all in one bag.
+fn bought_rows(text: Text?) -> List<Row> {
+  rows = sheet.rows("bought.csv", text else return [], bought_columns)
+  rows.map(row => row.with_cell("bag", bags.bought))
 }
 
 fn size_rows(text: Str) -> List<Row> {
@@ -131,7 +153,13 @@ spec fn is_sized(one: Garment, row: Row, sizes: Sizes) -> Bool {
     and sizes.get((names.key(one.maker), names.key(one.label)))?.range == one.range
 }
 
-fn parse_garments(rows: [Row], sizes: Sizes, seasons: Seasons, edit kinds: Kinds) -> List<Garment> {
+fn parse_garments(
+  rows: [Row],
+  sizes: Sizes,
+  seasons: Seasons,
+  edit kinds: Kinds,
+  edit bag_names: Spellings,
+) -> List<Garment> {
   claim if succeeds { are_listed(result, rows, sizes) }
   claim if succeeds {
     every one in result { kinds.by_key.has(names.key(one.kind)) }
@@ -139,7 +167,7 @@ fn parse_garments(rows: [Row], sizes: Sizes, seasons: Seasons, edit kinds: Kinds
 
   claim every known, _ in old kinds.by_key { kinds.by_key.has(known) }
 
-  var bags = Spellings {}, garments = List<Garment>()
+  var garments = List<Garment>()
   for row in rows {
     maker = row.required("maker")
     label = row.required("label")
@@ -148,7 +176,7 @@ fn parse_garments(rows: [Row], sizes: Sizes, seasons: Seasons, edit kinds: Kinds
     count = Count.of(if row.optional("count") is none { 1 } else { number_in(row, "count") })
       else fail row.mistake("the count has to be from 1 to 9999")
     garments.push(Garment {
-      bag: bags.settle(row.required("bag")),
+      bag: bag_names.settle(row.required("bag")),
       kind: kinds.settle(row),
       count,
       maker,

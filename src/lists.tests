@@ -1,12 +1,13 @@
 import ./fixtures { day, no_bags, three_bags }
 
-type File = garments | sizes | growth | seasons | wanted
+type File = garments | bought | sizes | growth | seasons | wanted
 
 // What's said of the three bags' lists, once one of them has another row.
 fn complaint(file: File, row: Str) -> Text {
   var sources = three_bags()
   match file {
     :garments => sources.garments += "\n{row}"
+    :bought => sources.bought = "kind,count,maker,label,season\n{row}"
     :sizes => sources.sizes += "\n{row}"
     :growth => sources.growth += "\n{row}"
     :seasons => sources.seasons += "\n{row}"
@@ -47,6 +48,7 @@ test "a garment that can't be judged is refused" {
     ("Cy,hat,two,Wren,6m,any", `"two" isn't a whole number`),
   )
   expect complaint(:garments, row) == "garments.csv, line 8: {message}"
+  expect complaint(:bought, row.trim_prefix("Cy,")) == "bought.csv, line 2: {message}"
 }
 
 test "a row with an unknown size can't hide in the note before it" {
@@ -224,4 +226,37 @@ test "that holds of any two endings, in either list or one in each" {
 
 test "bags may differ by a last s" {
   expect complaint(:garments, "Anns,hat,1,Wren,3m,any") == "none"
+}
+
+test "what's bought comes after the other garments, in a bag of its own" {
+  bought = "Season;kind;count;maker;label;note;bag\nwinter;COAT;;lune;3m;blue;Ann"
+  garments = parse(Sources { ..three_bags(), bought }).garments
+  expect garments[..6] == parse(three_bags()).garments
+  expect garments[6..] == [
+    Garment {
+      bag: "Bought",
+      kind: "coat",
+      count: 1,
+      maker: "lune",
+      label: "3m",
+      range: Range { shortest: 540_000, longest: 600_000 },
+      season: fixtures.winter,
+      note: "blue",
+    },
+  ]
+}
+
+test "a bag called Bought in garments.csv is the same bag, and keeps its spelling" {
+  var sources = three_bags()
+  sources.garments = sources.garments.replace("Bo,", "bought,")
+  sources.bought = "kind,count,maker,label,season\nbib,1,Wren,3m,any"
+  expect parse(sources).garments.map(one => one.bag)
+    == ["Ann", "bought", "bought", "Ann", "Cy", "Cy", "bought"]
+}
+
+test "bought.csv is read just after garments.csv" {
+  var sources = Sources { ..three_bags(), bought: "", growth: "" }
+  expect parse(sources) fails Mistake { file: "bought.csv", message: "it's empty", .. }
+  sources.garments += "\nCy,hat"
+  expect parse(sources) fails Mistake { file: "garments.csv", .. }
 }

@@ -2,7 +2,7 @@
 import sockets { FakeSignals }
 import system { FakeEnv, FakeLog, FakeStdin, FakeStdout }
 import unix { FakeTerminal }
-import ./fixtures { disk_with, three_bags }
+import ./fixtures { disk_with, three_bags, two_vests }
 import ./lists { Sources }
 
 with Env = FakeEnv { vars: Map(), arguments: ["baby", "--today", "2027-02-20"] },
@@ -64,7 +64,15 @@ test "so does a list that's missing" {
 }
 
 test "so does a file that's saved as Latin-1, with its line" {
-  file = each("garments.csv", "sizes.csv", "growth.csv", "seasons.csv", "wanted.csv", "opened.txt")
+  file = each(
+    "garments.csv",
+    "sizes.csv",
+    "growth.csv",
+    "seasons.csv",
+    "wanted.csv",
+    "bought.csv",
+    "opened.txt",
+  )
   Fs.files["baby/{file}"] = concat(["name\nZo", [0xeb]])
   expect main() == 1
   expect Log.lines == ["nextbox: {file}, line 2: it isn't UTF-8, so save the file as UTF-8"]
@@ -175,4 +183,15 @@ test "so is a kind that garments.csv has both ways" {
 test "a wanted kind that no garment has is just short" {
   expect OneBag { wanted: "bodysuit,7,any\ntrousers,3,any" }.run() == 0
   expect Stdout.out.contains("Still needed\n  Jan 2027  3 × trousers\n  Feb 2027  3 × trousers\n\n")
+}
+
+test "a mistake in bought.csv stops the program" {
+  (row, message) = each(
+    ("vest,1,Wren,9m,any", `sizes.csv has no lengths for Wren "9m"`),
+    ("vests,1,Wren,3m,any", `"vest" and "vests" look like one kind, so use one spelling`),
+  )
+  bought = "kind,count,maker,label,season\n{row}"
+  Fs.files = disk_with(Sources { ..two_vests(), bought }).files
+  expect main() == 1 and Stdout.out.is_empty()
+  expect Log.lines == ["nextbox: bought.csv, line 2: {message}"]
 }

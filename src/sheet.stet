@@ -111,4 +111,9 @@ pub fn Row.required(self, column: Str) -> Text {
   @optional(column) else fail @mistake("\"{column}\" is blank")
 }
 
+pub fn Row.with_cell(take self, column: Str, cell: Str) -> Row {
+  @cells[column] = cell
+  self
+}
+
 pub fn Row.mistake(self, message: Str) -> Mistake { Mistake { file: @file, line: @line, message } }

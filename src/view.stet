@@ -6,6 +6,7 @@ import ./browse
 import ./length
 import ./plan { Plan }
 import ./report { Section }
+import ./shopping_page
 import ./styles
 import ./words
 
@@ -27,6 +28,7 @@ pub fn show(edit app: App) {
     :months => browse.month_page(edit app)
     :kinds => browse.kind_page(edit app)
     :bags => browse.bag_page(edit app)
+    :shopping => shopping_page.show(edit app)
   }
 
   footer(edit app)
@@ -52,12 +54,14 @@ fn footer(edit app: App) {
   if ui.is_pressed(:char('q')) { ui.quit() }
   ui.column(padding: (1, 0), () => {
     if app.notice is some(notice) { return ui.text(notice, style: styles.caution) }
-    marking = if app.page is :bags { "o opened or not  " } else { "" }
-    ui.label(
-      "←→ choose  ↑↓ scroll  {marking}r reload  p print and quit  q quit",
-      style: styles.muted,
-    )
+    ui.label("{page_keys(app.page)}  r reload  p print and quit  q quit", style: styles.muted)
   })
+}
+
+table page_keys(page: Page) -> Str {
+  :plan or :months or :kinds => "←→ choose  ↑↓ scroll"
+  :bags                      => "←→ choose  ↑↓ scroll  o opened or not"
+  :shopping                  => "↑↓ choose"
 }
 
 fn baby_today(plan: Plan) -> Text {

@@ -1,10 +1,11 @@
 // A Session runs the view with no terminal.
 import io
-import ./fixtures { baby_folder, date, disk_with, example, no_bags, plan_on, three_bags }
+import ./fixtures { baby_folder, date, disk_with, example, no_bags, plan_on, three_bags, two_vests }
 import ./folder { Folder }
-import ./model { Family, Model, Row, month_of }
+import ./model { Family, Model, Row, month_of, written }
 import ./lists
 
+const up = "\x1b[A"
 const down = "\x1b[B"
 const right = "\x1b[C"
 const left = "\x1b[D"
@@ -91,6 +92,7 @@ test "empty lists can be browsed" {
   var app = App { folder: baby_folder(), plan: Frozen.of(plan_on("2027-02-20", no_bags())) }
   expect press(edit app, "m{down}").contains("Nothing is wanted this month.")
   expect press(edit app, "{each("k", "b")}{right}{down}").contains("nothing in garments.csv")
+  expect press(edit app, "s{down}").contains("│ Nothing, up to 28 Oct 2027. │")
 }
 
 type Cells = Int where 1 <= it <= 130
@@ -210,6 +212,20 @@ test "so does a bag's page" (family: Family) {
   }
 }
 
+test "the shopping page has the model's dates and lines, in order" (family: Family) {
+  model = family.model()
+  var expected = model.to_buy()
+    .flat_map(((heading, lines)) => { ["│ {heading} │"] + lines.map(line => "│ · {line} │") })
+
+  end = written(model.dates[model.dates.size - 1])
+  if expected.is_empty() { expected.push("│ Nothing, up to {end}. │") }
+
+  var app = App { folder: baby_folder(), plan: Frozen.of(family.plan()), page: :shopping }
+  var session = ui.Session.new((80, 24 + expected.size))
+  shown = render(edit session, edit app).lines().map(line => "{line}")
+  expect shown.filter(line => line.starts_with("│") and line != "│ │") == expected
+}
+
 test "the largest counts are shown whole, and apart" {
   garments = "bag,kind,count,maker,label,season\n" + "Ann,bib,9999,Wren,newborn,any\n".repeat(2)
   sources = lists.Sources { ..three_bags(), garments, wanted: "kind,count,season\nbib,9999,any" }
@@ -260,11 +276,13 @@ test "all that's known of the selected garment can be read, on every page" (
   expect screen.contains("For any season. Wear it from 2 Mar 2027.") and screen.contains("q quit")
 }
 
-// Puts the example's lists in the folder, and loads them on 7 January 2027.
-fn load_example() -> App {
-  Fs.files = disk_with(example()).files
+// Puts these lists in the folder, and loads them on 7 January 2027.
+fn load(sources: lists.Sources) -> App {
+  Fs.files = disk_with(sources).files
   App.load(Folder { ..baby_folder(), fixed_date: date("2027-01-07") })
 }
+
+fn load_example() -> App { load(example()) }
 
 test "after a reload, o marks the bag that we were on, even if it has moved" {
   var app = load_example()
@@ -378,4 +396,41 @@ test "at any width, each row of months ends in … exactly when the plan has lat
 
 test "that holds where the months only just fit, and where they only just don't" {
   expect_later_months_marked(each(12, 13, 17, 18, 22, 23), 0, each(80, 81, 82, 83, 99, 100), false)
+}
+
+// What's highlighted after these keys, with each run of spaces and line breaks as one space.
+fn selected_after(edit app: App, keys: Str) -> Text {
+  var session = ui.Session.new((80, 24))
+  session.send_keys(keys)
+  frame = session.render((edit provider) => with ui.View = edit provider { show(edit app) })
+  ui.highlighted_text(frame).words().list().join(" ")
+}
+
+test "the arrows select a line to buy, and stop at both ends" {
+  var app = load_example()
+  screen = press(edit app, "s")
+  expect screen.contains("[s] Shopping") and screen.contains("\nNeeded now.\n")
+  expect selected_after(edit app, "{up}{down}")
+    == "· 2 × cardigan, Petit Lune 3 months (54–60 cm), for 53 days"
+  expect selected_after(edit app, down.repeat(20))
+    == "from 29 Nov 2027 · 1 × sleepsuit, Little Wren 9-12 months (72–80 cm), for 93 days"
+}
+
+test "the selected line and its date can be read in full, however far down it is" (
+  kind_words: WordCount,
+  maker_words: WordCount,
+  choice: u8,
+) {
+  kind = "very ".repeat(kind_words) + "soft"
+  maker = "wren ".repeat(maker_words) + "Ltd"
+  wanted = List.filled_by(30, number => "{kind} {number},2,spring\n").join("")
+  var app = load(lists.Sources {
+    ..two_vests(),
+    sizes: "maker,label,from,to\nLune,1m,50,54\n{maker},3m,55,62",
+    wanted: "kind,count,season\n{wanted}",
+  })
+
+  expect selected_after(edit app, "s{down.repeat(choice % 30)}")
+    .ends_with("· 2 × {kind} {choice % 30}, {maker} 3m (55–62 cm), for 2 days")
+  expect press(edit app, "").contains("\nNeeded from 1 Mar 2027.\n")
 }

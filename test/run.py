@@ -39,8 +39,9 @@ def play(steps):
 
 
 example = pathlib.Path(__file__).resolve().parent.parent / "example"
+sheets = [example / f"{name}.csv" for name in ["garments", "sizes", "growth", "seasons", "wanted"]]
 os.mkdir("baby")
-for sheet in example.glob("*.csv"):
+for sheet in sheets:
     shutil.copy(sheet, "baby")
 
 play([("", "Still needed"), ("p", "Priya  needed now")])
@@ -50,6 +51,6 @@ play([("", "Still needed"), ("m", "What suits"), ("k", "Suitable"), ("bo", "Open
 assert "Tom and Ana  needed now" in subprocess.check_output([*COMMAND, "--print"]).decode()
 
 # Nothing was written but opened.txt.
-assert sorted(os.listdir("baby")) == sorted(["opened.txt", *(s.name for s in example.glob("*.csv"))])
-for sheet in example.glob("*.csv"):
+assert sorted(os.listdir("baby")) == sorted(["opened.txt", *(s.name for s in sheets)])
+for sheet in sheets:
     assert pathlib.Path("baby", sheet.name).read_bytes() == sheet.read_bytes(), sheet.name

@@ -1,0 +1,33 @@
+// The page that lists what to buy.
+import extra/term_ui as ui
+import ./app { App }
+import ./report
+import ./styles
+import ./words
+
+pub fn show(edit app: App) {
+  plan = copy app.plan
+  lines = plan.shopping
+  ui.panel("To buy", height: :fill, padding: (1, 0), () => {
+    if lines.is_empty() {
+      return ui.text(report.nothing_needed(plan), style: styles.muted)
+    }
+
+    app.row = ui.list("shopping", lines.size, app.row, position => {
+      line = lines[position]
+      if position == 0 or lines[position - 1].date != line.date {
+        ui.label(words.starting(line.date, plan.today), style: styles.heading)
+      }
+
+      ui.row(gap: 1, () => {
+        ui.label("·", style: styles.muted)
+        ui.text(words.shopping_line(line), width: :fill)
+      })
+    })
+  })
+
+  // The selected line's heading may have scrolled out of sight.
+  if lines.get(app.row) is some(line) {
+    ui.column(padding: (1, 0), () => ui.label("Needed {words.starting(line.date, plan.today)}."))
+  }
+}
