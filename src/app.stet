@@ -45,6 +45,11 @@ pub fn App.toggle_opened(edit self) {
   claim before Folder.mark(_, marked, _) { marked == (old self).plan.bags[old @bag].name }
 
   name = @plan.bags[@bag].name
+  if bags.is_bought(name) {
+    @notice = "{name} is always opened."
+    return
+  }
+
   is_opened = not @opened.has(name)
   @folder.mark(name, is_opened) catch e {
     @notice = "Not saved: {e}"

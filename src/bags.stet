@@ -1,9 +1,12 @@
 // Sorts the garments into their bags, and chooses the bag to open next.
 import time { Date }
 import ./garment { Advice, Garment }
+import ./names
 
 // The bag for what the parents have bought.
 pub const bought = "Bought"
+
+pub fn is_bought(bag: Str) -> Bool { names.key(bag) == names.key(bought) }
 
 pub data Item { garment: Garment, advice: Advice }
 

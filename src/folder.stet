@@ -3,6 +3,7 @@ import io
 import system
 import time { Date }
 import zone
+import ./bags
 import ./lists { Sources }
 import ./names
 import ./plan { Plan }
@@ -34,10 +35,11 @@ fn Folder.read_if_there(self, file: Str) -> Text? {
 
 fn local_date() -> Date { zone.local(system.time_zone()).to_local(Clock.now()).date }
 
-// The names of the plan's bags that opened.txt lists, one on each line.
+// The names of the plan's bags that opened.txt lists, one on each line. Bought is always opened.
 pub fn Folder.read_opened(self, plan: Plan) -> Set<Text> {
   text = @read_if_there("opened.txt") else ""
-  keys = Set.of(sheet.plain_lines("opened.txt", text).map(name => names.key(name)))
+  var keys = Set.of(sheet.plain_lines("opened.txt", text).map(name => names.key(name)))
+  _ = keys.add(names.key(bags.bought))
   Set.of(plan.bags.map(bag => copy bag.name).filter(name => keys.has(names.key(name))))
 }
 

@@ -6,6 +6,14 @@ import ./lists { Sources }
 import ./plan { Plan }
 
 pub type Name = a | b | c
+
+pub table BagName | typed: Str {
+  a               | "a"
+  b               | "b"
+  c               | "c"
+  bought          | "Bought"
+}
+
 type Few = Int where 1 <= it <= 6
 type Wanted = Int where 0 <= it <= 9
 type Percent = Int where -10 <= it <= 110
@@ -23,7 +31,8 @@ pub type End =
   | in_inches(Percent)
 
 pub data Piece {
-  bag: Name,
+  bag: BagName,
+  is_ticked: Bool,  // if it's in Bought, whether it's in bought.csv
   kind: Name,
   count: Few,
   ends: (End, End),
@@ -39,7 +48,7 @@ pub data Family {
   today: Percent,  // of the way through the estimate
   pieces: List<Piece>,
   wishes: List<Wish>,
-  opened: List<Name>,
+  opened: List<BagName>,
 }
 
 // A length, in micrometers and as it's typed.
@@ -116,6 +125,8 @@ fn Family.listed_wishes(self) -> List<Wish> {
 // Makers share their labels, and each pair of the two has a range of its own.
 fn maker_and_label(position: Int) -> (Text, Text) { ("m{position / 3}", "{position % 3}m") }
 
+fn Piece.is_in_bought_csv(self) -> Bool { @bag == :bought and @is_ticked }
+
 fn Family.sources(self) -> Sources {
   var sources = Sources {
     garments: "bag,kind,count,maker,label,season\n",
@@ -137,7 +148,12 @@ fn Family.sources(self) -> Sources {
     sources.seasons += "s{i},{piece.season.typed()}\n"
     if piece.other_season is some(other) { sources.seasons += "t{i},{other.typed()}\n" }
     season = if piece.other_season is none { "s{i}" } else { "s{i}+t{i}" }
-    sources.garments += "{piece.bag.name},{piece.kind.name},{piece.count},{maker},{label},{season}\n"
+    row = "{piece.kind.name},{piece.count},{maker},{label},{season}\n"
+    if piece.is_in_bought_csv() {
+      sources.bought = (sources.bought else "kind,count,maker,label,season\n") + row
+    } else {
+      sources.garments += "{piece.bag.typed},{row}"
+    }
   }
 
   for i, wish in @listed_wishes() {
@@ -150,12 +166,13 @@ fn Family.sources(self) -> Sources {
 
 fn Family.age_today(self) -> Int { @figure(@spurts.size).0 * min(@today, 100) / 100 }
 
-pub fn Family.opened_bags(self) -> Set<Text> { Set.of(@opened.map(bag => "{bag.name}")) }
+pub fn Family.opened_bags(self) -> Set<Text> { Set.of(@model().opened.map(bag => "{bag.typed}")) }
 
 // What the program makes of this family's lists.
 pub fn Family.plan(self) -> Plan { plan_on("{@date_at(@age_today())}", @sources()) }
 
-// A row of garments.csv, with the remaining dates on which it fits and on which it can be worn.
+// A row of garments.csv or bought.csv, with the remaining dates on which it fits and on which it
+// can be worn.
 pub data Row { piece: Piece, size: Text, fitting: Set<Date>, worn: Set<Date>, verdict: Verdict }
 
 // A row of sizes.csv, with the remaining dates on which it fits.
@@ -172,7 +189,7 @@ pub data Model {
   rows: List<Row>,
   offers: List<Offer>,
   wishes: List<Wish>,
-  opened: List<Name>,
+  opened: List<BagName>,
 }
 
 pub fn Family.model(self) -> Model {
@@ -208,14 +225,14 @@ pub fn Family.model(self) -> Model {
   Model {
     today: @date_at(@age_today()),
     dates: days.map(day => day.0),
-    rows,
+    rows: rows.sorted_by(row => row.piece.is_in_bought_csv()),
     offers,
     wishes: @listed_wishes(),
-    opened: @opened,
+    opened: @opened + [:bought],
   }
 }
 
-pub fn Model.bags(self) -> List<Name> { Set.of(@rows.map(row => row.piece.bag)).keys() }
+pub fn Model.bags(self) -> List<BagName> { Set.of(@rows.map(row => row.piece.bag)).keys() }
 
 pub fn Model.kinds(self) -> List<Name> {
   Set.of(@wishes.map(wish => wish.kind) + @rows.map(row => row.piece.kind)).keys()
@@ -246,7 +263,7 @@ pub fn Model.counts(self, kind: Name, month: [Date]) -> Counts {
   Counts { kind, wanted, suitable, short: max(wanted - suitable, 0), warning }
 }
 
-pub fn Model.next_bag(self) -> (Name, Date)? {
+pub fn Model.next_bag(self) -> (BagName, Date)? {
   closed = @bags().filter(bag => not @opened.has(bag))
   for on in @dates {
     for bag in closed {
@@ -291,7 +308,7 @@ pub fn Model.open_next(self) -> Answer {
   }
 
   tally = counts.map((kind, count) => "{count} × {kind.name}").join(", ")
-  [("{bag.name}", ["needed {@starting(on)}, for {tally}"])]
+  [("{bag.typed}", ["needed {@starting(on)}, for {tally}"])]
 }
 
 pub fn Model.still_needed(self) -> Answer {
@@ -382,7 +399,7 @@ pub fn Model.pass_along(self) -> Answer {
     lines = @rows
       .filter(row => row.piece.bag == bag and row.verdict is :outgrown | :wrong_season)
       .map(row => "{row.description()} ({row.size}): {@verdict(row)}")
-    if not lines.is_empty() { answer.push(("{bag.name}", lines)) }
+    if not lines.is_empty() { answer.push(("{bag.typed}", lines)) }
   }
 
   answer

@@ -33,7 +33,7 @@ test "the next bag matches the model" (family: Family) {
   plan = family.plan()
   chosen =
     plan.next_opening(family.opened_bags()).map(next => (copy plan.bags[next.bag].name, next.date))
-  expect chosen == family.model().next_bag().map(((bag, on)) => ("{bag.name}", on))
+  expect chosen == family.model().next_bag().map(((bag, on)) => ("{bag.typed}", on))
 }
 
 test "an estimate that has run out is refused" {

@@ -161,7 +161,7 @@ fn expect_garments(screen: Str, model: Model, rows: [Row], first: Size = 0) {
       if month.any(on => row.fitting.has(on)) { "□□" } else { "··" }
     })
 
-    "│ {row.description()} {row.piece.bag.name} {timeline.join("")} {model.verdict(row)} │"
+    "│ {row.description()} {row.piece.bag.typed} {timeline.join("")} {model.verdict(row)} │"
   })
 
   shown = screen.lines().filter(line => line.contains(" × ")).map(line => "{line}")
@@ -200,7 +200,7 @@ test "so does a kind's page" (family: Family) {
 test "so does a bag's page" (family: Family) {
   model = family.model()
   for position, bag in model.bags() {
-    screen = family_screen(family, "b{left.repeat(2)}{right.repeat(position)}")
+    screen = family_screen(family, "b{left.repeat(3)}{right.repeat(position)}")
     rows = model.rows.filter(row => row.piece.bag == bag)
     to_wear = rows.filter(row => row.verdict == :wear).sum(row => row.piece.count)
     to_keep = rows.filter(row => row.verdict == :keep).sum(row => row.piece.count)
@@ -433,4 +433,22 @@ test "the selected line and its date can be read in full, however far down it is
   expect selected_after(edit app, "s{down.repeat(choice % 30)}")
     .ends_with("· 2 × {kind} {choice % 30}, {maker} 3m (55–62 cm), for 2 days")
   expect press(edit app, "").contains("\nNeeded from 1 Mar 2027.\n")
+}
+
+test "Bought is always opened, so it's never next, and o only says so" {
+  var sources = two_vests()
+  sources.garments = "bag,kind,count,maker,label,season\nJo,vest,2,Wren,3m,any"
+  name = each("Bought", "BOUGHT")
+  if name == "Bought" {
+    sources.bought = "kind,count,maker,label,season\nvest,1,Lune,1m,any"
+  } else {
+    sources.garments += "\n{name},vest,1,Lune,1m,any"
+  }
+
+  var app = load(sources)
+  expect press(edit app, "").contains("Jo, needed from 26 Jan 2027")
+  before = copy Fs.files
+  screen = press(edit app, "b{right}o")
+  expect screen.contains("\nJo ✓ {name}\n") and screen.contains("│ Opened. │")
+  expect screen.ends_with("\n{name} is always opened.") and Fs.files == before
 }
