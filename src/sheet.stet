@@ -60,6 +60,24 @@ pub fn rows(file: Str, text: Str, columns: [Str]) -> List<Row> {
   })
 }
 
+// Adds a row, in the file's own separator, order of columns and line ends. `cells` has a cell for
+// each of `columns`, and any other column is left blank.
+pub fn with_row(file: Str, text: Str, columns: [Str], cells: [Text]) -> Text {
+  require cells.size == columns.size
+
+  separator = separator_of(text, columns)
+  (_, header) = filled_lines(file, text, separator).first()
+    else fail Mistake { file, message: "it's empty" }
+  line_ending: csv.LineEnding = if text.contains("\r\n") { :crlf } else { :lf }
+  var out = csv.Writer.for_programs(separator, line_ending)
+  for heading in header {
+    out.write_cell(if columns.find(names.key(heading)) is some(at) { cells[at] } else { "" })
+  }
+
+  out.end_row()
+  text + (if text.ends_with("\n") { "" } else { line_ending.text() }) + out.take_text()
+}
+
 // The separator that sets the most of `columns` apart, on the first line that names any. The rows
 // after it have no say, or a mistake in them could be blamed on the headings.
 fn separator_of(text: Str, columns: [Str]) -> csv.Separator {

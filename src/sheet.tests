@@ -138,3 +138,49 @@ test "whatever a spreadsheet exports is read" (typing: List<Stroke>, is_first: B
     expect pets(text) == [("Rex", "a, b; c")]
   }
 }
+
+fn with_pet(text: Str, name: Str, note: Str) -> Text {
+  with_row("pets.csv", text, ["name", "note"], [name, note])
+}
+
+test "a row is added as the file has its others" {
+  (text, added) = each(
+    ("name,note\n", "Tom,\"big, loud\"\n"),
+    ("name,note\nRex,shy", "\nTom,\"big, loud\"\n"),
+    ("\u{feff}Note;age;NAME;\r\nshy;3;Rex;", "\r\nbig, loud;;Tom;\r\n"),
+    ("\n\"name\"\tage\tnote\n\n", "Tom\t\tbig, loud\n"),
+  )
+  expect with_pet(text, "Tom", "big, loud") == text + added
+}
+
+test "no row is added to a file that can't be split into rows" {
+  expect with_pet(each("", "name,note\r", "name,note\nRex,\"open"), "Tom", "shy") fails Mistake {
+    ..,
+  }
+}
+
+fn expect_added_row_reads_back(typed: Str, order: u8) {
+  (separator, line_ending) = (each(separators), each(csv.LineEnding.all))
+  note = names.tidy("{typed}!")
+  var out = csv.Writer.for_programs(separator, line_ending)
+  var table: List<List<Text>> = [["name", "age", "note"], ["Rex", "3", "a, b; c"]]
+  for edit cells in table {
+    cells.swap(0, order % 3)
+    cells.swap(1, order / 3 % 3)
+    out.write_row(cells)
+  }
+
+  text = out.take_text().trim_suffix(each("", line_ending.text()))
+  expect pets(with_pet(text, note, note)) == [("Rex", "a, b; c"), (note, note)]
+}
+
+test "an added row reads back, however a spreadsheet has saved the file" (
+  typing: List<Stroke>,
+  order: u8,
+) {
+  expect_added_row_reads_back(typing.map(stroke => stroke.typed).join(""), order)
+}
+
+test "whatever its cells hold" (typed: Text, order: u8) {
+  expect_added_row_reads_back(typed, order)
+}
