@@ -1,4 +1,4 @@
-// The folder that holds the parents' lists, and the record of which bags they've opened.
+// The folder that holds the parents' lists, and the records of what they've opened and bought.
 import io
 import system
 import time { Date }
@@ -8,14 +8,20 @@ import ./lists { Sources }
 import ./names
 import ./plan { Plan }
 import ./sheet { Mistake }
+import ./shopping { Purchase }
 
-const list_files = ["garments.csv", "sizes.csv", "growth.csv", "seasons.csv", "wanted.csv"]
+const all_files: List<Str> = [
+  "garments.csv", "sizes.csv", "growth.csv", "seasons.csv", "wanted.csv", "opened.txt",
+  "bought.csv",
+]
 
 // `fixed_date` stands in for today, if the parents gave one.
 pub data Folder { path: Path, fixed_date: Date? }
 
-pub fn Folder.read_plan(self) -> Plan {
-  sources = Sources {
+pub fn Folder.read_plan(self) -> Plan { @plan_from(@read_sources()) }
+
+fn Folder.read_sources(self) -> Sources {
+  Sources {
     garments: @read("garments.csv"),
     bought: @read_if_there("bought.csv"),
     sizes: @read("sizes.csv"),
@@ -23,7 +29,9 @@ pub fn Folder.read_plan(self) -> Plan {
     seasons: @read("seasons.csv"),
     wanted: @read("wanted.csv"),
   }
+}
 
+fn Folder.plan_from(self, sources: Sources) -> Plan {
   Plan.new(lists.parse(sources), @fixed_date else local_date())
 }
 
@@ -48,13 +56,7 @@ pub fn Folder.mark(self, bag: Str, is_opened: Bool) {
   claim never uses files except [files.read, io.update]
   claim before io.update(path, _, _, _) { path == @opened_file() }
 
-  // A write follows links, and the limits only see the name that it starts from.
-  for list in list_files {
-    if io.is_same_file(@opened_file(), "{@path}/{list}") {
-      fail Mistake { file: "opened.txt", message: "it's linked with {list}, so remove the link" }
-    }
-  }
-
+  @refuse_links("opened.txt")
   io.update(@opened_file(), had => {
     text = sheet.decode("opened.txt", had else [])
     var kept = ""
@@ -67,4 +69,37 @@ pub fn Folder.mark(self, bag: Str, is_opened: Bool) {
   })
 }
 
+// Adds a row to bought.csv as it is now, since the other parent may be ticking too. Nothing is
+// saved unless the folder can be loaded, both before that and after it.
+pub fn Folder.tick(self, kind: Str, purchase: Purchase, season_name: Str) {
+  claim never uses files except [files.read, io.update]
+  claim before io.update(path, _, _, _) { path == @bought_file() }
+
+  @refuse_links("bought.csv")
+  io.update(@bought_file(), had => {
+    var sources = @read_sources()
+    sources.bought = had.map(bytes => sheet.decode("bought.csv", bytes))
+    _ = @read_opened(@plan_from(sources))
+
+    text = lists.with_purchase(sources.bought, kind, purchase, season_name)
+    _ = lists.parse(Sources { ..sources, bought: text }) catch mistake {
+      message = "the lists have changed, so press r ({mistake.message})"
+      fail Mistake { file: "bought.csv", message }
+    }
+
+    text.into_bytes()
+  })
+}
+
+// A write follows links, and the limits only see the name that it starts from.
+fn Folder.refuse_links(self, file: Str) {
+  for other in all_files {
+    if other != file and io.is_same_file("{@path}/{file}", "{@path}/{other}") {
+      fail Mistake { file, message: "it's linked with {other}, so remove the link" }
+    }
+  }
+}
+
 fn Folder.opened_file(self) -> Path { "{@path}/opened.txt" }
+
+fn Folder.bought_file(self) -> Path { "{@path}/bought.csv" }

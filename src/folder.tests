@@ -1,7 +1,8 @@
 import file_details
 import sim
 import tasks
-import ./fixtures { baby_folder, disk_with, plan_on, three_bags }
+import ./garment { Count, ListedSize }
+import ./fixtures { baby_folder, bodysuit, date, disk_with, plan_on, three_bags }
 
 with Fs, Disk, FileInfo, FileControl = disk_with(three_bags())
 
@@ -56,21 +57,28 @@ fn link(name: Str, to: Str) {
 
 type Link = to_list | from_list | through_another
 
-test "no list changes, however it's linked with opened.txt" {
-  list = each(Fs.files.keys().filter(path => path.ends_with(".csv"))).trim_prefix("baby/")
+// Links `file` with each of the folder's files in each way. Returns that one's name and text.
+fn link_with_each(file: Str) -> (Text, Text) {
+  list = each(Fs.files.keys()).trim_prefix("baby/")
   before = io.read_text("baby/{list}")
   match each(Link.all) {
-    :to_list => link("opened.txt", to: list)
+    :to_list => link(file, to: list)
     :from_list => {
-      io.rename("baby/{list}", "baby/opened.txt")
-      link(list, to: "opened.txt")
+      io.rename("baby/{list}", "baby/{file}")
+      link(list, to: file)
     }
     :through_another => {
       link("other", to: list)
-      link("opened.txt", to: "other")
+      link(file, to: "other")
     }
   }
 
+  (list, before)
+}
+
+test "no list changes, nor bought.csv, however it's linked with opened.txt" {
+  tick(1)
+  (list, before) = link_with_each("opened.txt")
   baby_folder().mark("Ann", each(true, false)) catch _ {}
   expect io.read_text("baby/{list}") == before
 }
@@ -168,4 +176,89 @@ test "names that look the same are the same, in every file" (one: Typing, other:
   expect baby_folder().read_opened(plan).size == 1
   baby_folder().mark(plan.bags[0].name, false)
   expect io.read_text("baby/opened.txt") == "Gran\n"
+}
+
+fn tick(count: Count) {
+  size = ListedSize { maker: "Wren", label: "3m", range: bodysuit(56, 62).range }
+  baby_folder().tick("coat", Purchase { date: date("2027-03-02"), size, count }, "winter")
+}
+
+// The count of each row in bought.csv.
+fn ticked() -> List<Int> {
+  garments = baby_folder().read_plan().items.map(item => item.garment)
+  garments.filter(one => one.bag == "Bought").map(one => Int(one.count))
+}
+
+test "the first tick makes bought.csv, each adds a row, and no other file changes" {
+  var expected = copy Fs.files
+  tick(2)
+  tick(2)
+  expected["baby/bought.csv"] =
+    copy "kind,count,maker,label,season\ncoat,2,Wren,3m,winter\ncoat,2,Wren,3m,winter\n".bytes
+  expect Fs.files == expected
+}
+
+test "nothing is ticked while any file has a mistake" {
+  (file, text) = each(
+    ("garments.csv", "bag,kind"),
+    ("growth.csv", "date,length\n2026-01-01,50\n2026-12-31,75"),
+    ("bought.csv", ""),
+    ("bought.csv", "kind,count,maker,label,season\ncoat,0,Wren,3m,any"),
+    ("bought.csv", "kind,count,maker,label,season\r"),
+    ("opened.txt", "Ann\r"),
+  )
+  io.save("baby/{file}", text)
+  before = copy Fs.files
+  expect tick(1) fails Mistake { file: blamed, message, .. }
+    and blamed == file
+    and not message.contains("press r")
+  expect Fs.files == before
+}
+
+test "nor if the row would be a mistake in the lists as they now are" {
+  (before, after) = each(("3m", "3 months"), ("winter", "cold"), ("oat,", "oats,"))
+  for path in Fs.files.keys() { Fs.files[path] = Fs.files[path].replace(before, after) }
+  files = copy Fs.files
+  expect tick(1) fails Mistake { file: "bought.csv", line: none, message }
+    and message.starts_with("the lists have changed, so press r (")
+  expect Fs.files == files
+}
+
+test "a tick changes no list, nor opened.txt, however it's linked with bought.csv" {
+  baby_folder().mark("Ann", true)
+  (list, before) = link_with_each("bought.csv")
+  expect tick(1) fails Mistake { file: "bought.csv", message, .. }
+    and message == "it's linked with {list}, so remove the link"
+  expect io.read_text("baby/{list}") == before
+}
+
+test "ticks that are made at the same time are all kept" {
+  run_as_written()
+  _ = tasks.map([1, 2, 3], count => tick(count))
+  expect ticked().sorted() == [1, 2, 3]
+}
+
+test "on a failing disk, each of those ticks that succeeded is kept once, even if the power fails" {
+  var saved = List<Int>()
+  simulate(() => {
+    saved = tasks.map([1, 2, 3], count => {
+      tick(count) catch _ { return 0 }
+      count
+    })
+  })
+
+  Disk.restart(Sim.below(9))
+  kept = ticked()
+  expect saved.all(count => count == 0 or kept.has(count)) and Set.of(kept).size == kept.size
+}
+
+test "a crash or a failing disk loses no earlier tick, and leaves bought.csv readable" {
+  tick(1)
+  simulate(() => sim.with_crashes(() => {
+    tick(2) catch _ {}
+  }))
+
+  Disk.restart(Sim.below(9))
+  kept = ticked()
+  expect kept[0] == 1 and kept[1..].all(count => count == 2)
 }

@@ -7,6 +7,7 @@ import ./length { Length }
 import ./names
 import ./season { Season }
 import ./sheet { Mistake, Row }
+import ./shopping { Purchase }
 import ./supply { Want, WantedCount }
 
 // The text of each file. There's no bought.csv until something has been bought.
@@ -128,6 +129,13 @@ fn garment_rows(text: Str) -> List<Row> {
 fn bought_rows(text: Text?) -> List<Row> {
   rows = sheet.rows("bought.csv", text else return [], bought_columns)
   rows.map(row => row.with_cell("bag", bags.bought))
+}
+
+// The text of bought.csv with one more row.
+pub fn with_purchase(bought: Text?, kind: Str, one: Purchase, season_name: Str) -> Text {
+  text = bought else "{bought_columns.join(",")}\n"
+  cells: List<Text> = [kind, "{one.count}", one.size.maker, one.size.label, season_name]
+  sheet.with_row("bought.csv", text, bought_columns, cells)
 }
 
 fn size_rows(text: Str) -> List<Row> {
@@ -262,7 +270,13 @@ fn parse_wants(text: Str, seasons: Seasons, edit kinds: Kinds) -> List<Want> {
   for row in sheet.rows("wanted.csv", text, ["kind", "count", "season"]) {
     count = WantedCount.of(number_in(row, "count"))
       else fail row.mistake("the count has to be from 0 to 9999")
-    want = Want { kind: kinds.settle(row), season: season_in(row, seasons), count }
+    want = Want {
+      kind: kinds.settle(row),
+      season: season_in(row, seasons),
+      season_name: row.required("season"),
+      count,
+    }
+
     if wants.any(other => other.kind == want.kind and other.season.overlaps(want.season)) {
       fail row.mistake("\"{want.kind}\" already has a count for some of these months")
     }

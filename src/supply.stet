@@ -12,7 +12,12 @@ pub data Month { days: Forecast }
 pub type WantedCount = Int where 0 <= it <= 9999
 
 // How many of a kind the parents want in each month of a season.
-pub data Want { kind: Text, season: Season, count: WantedCount }
+pub data Want {
+  kind: Text,
+  season: Season,
+  season_name: Text,  // as it's typed, such as "spring+autumn"
+  count: WantedCount,
+}
 
 // A day on which only `count` garments suit.
 pub data LeanDay { date: Date, count: Int }

@@ -2,7 +2,7 @@ import ./fixtures { bodysuit, date, steady_growth, summer, winter }
 
 // In March the baby grows from 55.9 to 58.9 cm.
 fn in_march(garments: [Garment], wanted: Int, today: Str = "2027-03-01") -> Supply {
-  want = Want { kind: "bodysuit", season: season.all_year, count: wanted }
+  want = Want { kind: "bodysuit", season: season.all_year, season_name: "any", count: wanted }
   months(steady_growth(today))[0].supply("bodysuit", garments, [want])
 }
 
@@ -31,9 +31,9 @@ test "the days of this month that are over don't count" {
 
 test "a count is wanted only in its season" {
   wants = [
-    Want { kind: "hat", season: winter, count: 2 },
-    Want { kind: "hat", season: summer, count: 1 },
-    Want { kind: "bib", season: season.all_year, count: 9 },
+    Want { kind: "hat", season: winter, season_name: "winter", count: 2 },
+    Want { kind: "hat", season: summer, season_name: "summer", count: 1 },
+    Want { kind: "bib", season: season.all_year, season_name: "any", count: 9 },
   ]
   wanted = months(steady_growth()).map(month => month.supply("hat", [], wants).wanted)
   expect wanted == [2, 2, 0, 0, 0, 1, 1, 1, 0, 0]
