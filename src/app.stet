@@ -3,6 +3,7 @@ import ./bags { Opening }
 import ./folder { Folder }
 import ./names
 import ./plan { Plan }
+import ./shopping
 import ./words
 
 pub table Page | key: Char | title: Str {
@@ -57,6 +58,24 @@ pub fn App.toggle_opened(edit self) {
   }
 
   if is_opened { _ = @opened.add(name) } else { _ = @opened.swap_remove(name) }
+}
+
+// Saves the selected line of the shopping list as bought, and reloads.
+pub fn App.tick(edit self) {
+  line = @plan.shopping.get(@row) else return
+  purchase = line.purchase else {
+    @notice = "Add a size to sizes.csv that fits these days, and then press r."
+    return
+  }
+
+  @folder.tick(line.kind, purchase, shopping.season_name(line.kind, @plan.wants)) catch e {
+    @notice = "Not saved: {e}"
+    return
+  }
+
+  bought = "Bought {words.purchase(line.kind, purchase)}."
+  @reload()
+  @notice = @notice.map(outcome => "{bought} {outcome}")
 }
 
 // Reads the lists and the date again. If a list has a mistake, the plan stays as it was.

@@ -11,8 +11,8 @@ import ./folder { Folder }
 import ./report
 import ./view
 
-// The lists are never changed: marking a bag is all that writes, and it writes only opened.txt.
-claim never uses files except [files.read, Folder.mark]
+// The five lists are never changed: only marking and ticking write, to opened.txt and bought.csv.
+claim never uses files except [files.read, Folder.mark, Folder.tick]
 
 // Browses bags of baby clothes by when they'll fit and suit the season. FOLDER holds garments.csv,
 // sizes.csv, growth.csv, seasons.csv and wanted.csv.

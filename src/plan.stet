@@ -5,7 +5,7 @@ import ./growth { Day, Estimate, Forecast }
 import ./lists { Lists }
 import ./sheet { Mistake }
 import ./shopping { Line }
-import ./supply { Month, Supply }
+import ./supply { Month, Supply, Want }
 
 // `supplies` has an entry for each of the plan's kinds, in the same order.
 pub data MonthPlan { month: Month, supplies: List<Supply> }
@@ -17,6 +17,7 @@ pub type Plan {
   pub readonly items: List<Item>,
   pub readonly bags: List<Bag>,
   pub readonly kinds: List<Text>,
+  pub readonly wants: List<Want>,
   pub readonly months: List<MonthPlan>,
   pub readonly shopping: List<Line>,
 }
@@ -124,7 +125,16 @@ pub fn Plan.new(lists: Lists, today: Date) -> Plan {
   // The first suitable day in the forecast is also the earliest.
   prove every item in items { is_advised(item, days) } by { growth.dates_count_up(days) }
   to_buy = shopping.list(days, lists.garments, lists.wants, lists.sizes)
-  Plan { today, days, items, bags: bags.pack(items), kinds, months, shopping: to_buy }
+  Plan {
+    today,
+    days,
+    items,
+    bags: bags.pack(items),
+    kinds,
+    wants: lists.wants,
+    months,
+    shopping: to_buy,
+  }
 }
 
 pub fn Plan.last_date(self) -> Date { @days[@days.size - 1].date }

@@ -24,6 +24,11 @@ pub fn list(days: Forecast, garments: [Garment], wants: [Want], sizes: [ListedSi
   lines.sorted_by(line => line.date)
 }
 
+// The season in which a purchase of this kind counts, as a list would give it.
+pub fn season_name(kind: Str, wants: [Want]) -> Text {
+  wants.filter(want => want.kind == kind and want.count > 0).map(want => want.season_name).join("+")
+}
+
 fn needs_of(kind: Str, days: [Day], garments: [Garment], wants: [Want]) -> List<Need> {
   owned = garments.filter(one => one.kind == kind)
   wanted = List.filled_by(12, position => supply.wanted_in(position + 1, kind, wants))

@@ -6,6 +6,8 @@ import ./styles
 import ./words
 
 pub fn show(edit app: App) {
+  if ui.is_pressed(:char('x')) { app.tick() }
+
   plan = copy app.plan
   lines = plan.shopping
   ui.panel("To buy", height: :fill, padding: (1, 0), () => {

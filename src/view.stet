@@ -61,7 +61,7 @@ fn footer(edit app: App) {
 table page_keys(page: Page) -> Str {
   :plan or :months or :kinds => "←→ choose  ↑↓ scroll"
   :bags                      => "←→ choose  ↑↓ scroll  o opened or not"
-  :shopping                  => "↑↓ choose"
+  :shopping                  => "↑↓ choose  x tick as bought"
 }
 
 fn baby_today(plan: Plan) -> Text {

@@ -1,9 +1,11 @@
 // A Session runs the view with no terminal.
+import file_details
 import io
 import ./fixtures { baby_folder, date, disk_with, example, no_bags, plan_on, three_bags, two_vests }
 import ./folder { Folder }
 import ./model { Family, Model, Row, month_of, written }
 import ./lists
+import ./report
 
 const up = "\x1b[A"
 const down = "\x1b[B"
@@ -451,4 +453,106 @@ test "Bought is always opened, so it's never next, and o only says so" {
   screen = press(edit app, "b{right}o")
   expect screen.contains("\nJo ✓ {name}\n") and screen.contains("│ Opened. │")
   expect screen.ends_with("\n{name} is always opened.") and Fs.files == before
+}
+
+const bought_headings = "kind,count,maker,label,season\n"
+
+fn to_buy(app: App) -> List<Text> { app.plan.shopping.map(line => words.shopping_line(line)) }
+
+test "x saves the selected line as bought, and the plan counts it" {
+  var app = load_example()
+  before = copy app
+  expect press(edit app, "s").contains("x tick as bought")
+  screen = press(edit app, "{down.repeat(6)}x")
+  expect screen.ends_with("\nBought 3 × romper, Nordvik 74 (68–74 cm). Reloaded.")
+  expect io.read_text("baby/bought.csv") == "{bought_headings}romper,3,Nordvik,74,summer\n"
+  expect app.plan.shopping == before.plan.shopping.filter(line => line.kind != "romper")
+  expect report.still_needed(app.plan).entries
+    .all(entry => entry.heading != "Jul 2027" and entry.heading != "Aug 2027")
+  expect press(edit app, "b{right.repeat(9)}").contains("✓ Bought\n")
+
+  expect press(edit app, "s{"x".repeat(8)}").contains("│ Nothing, up to 29 Feb 2028. │")
+  printed = report.text(app.plan, app.opened)
+  for title in ["Still needed", "To buy"] {
+    expect printed.contains("{title}\n  Nothing, up to 29 Feb 2028.\n")
+  }
+
+  expect report.open_next(app.plan, app.opened) == report.open_next(before.plan, before.opened)
+  expect report.pass_along(app.plan) == report.pass_along(before.plan)
+}
+
+test "x saves nothing on a line with no size, with no lines, or on another page" {
+  var no_size = two_vests()
+  no_size.sizes = no_size.sizes.replace("55,62", "58,62")
+  (sources, keys, footer) = each(
+    (no_size, "s{down}x", "Add a size to sizes.csv that fits these days, and then press r."),
+    (no_bags(), "sx", "q quit"),
+    (two_vests(), "xmxkxbx", "q quit"),
+  )
+  var app = load(sources)
+  expect press(edit app, keys).ends_with(footer) and not io.exists("baby/bought.csv")
+}
+
+test "a tick has each season in which its kind is wanted" {
+  var sources = two_vests()
+  sources.sizes += "\nOak,62,56,62"
+  sources.seasons += "\nsummer,Jun,Aug"
+  sources.wanted = "kind,count,season\nvest,3,winter\nvest,0,summer\nvest,4,spring"
+  var app = load(sources)
+  _ = press(edit app, "s{down}x")
+  expect io.read_text("baby/bought.csv") == "{bought_headings}vest,4,Wren,3m,winter+spring\n"
+}
+
+test "a tick keeps a bought.csv that a spreadsheet has changed" {
+  bought = "season;kind;count;maker;label;shop\nany;vest;1;Wren;newborn;market"
+  Fs.files = disk_with(lists.Sources { ..two_vests(), bought }).files
+  folder = Folder { ..baby_folder(), fixed_date: date("2027-02-01") }
+  var app = App.load(folder)
+  expect report.text(app.plan, app.opened).ends_with("""
+    To buy
+      now  3 × vest, Wren 3m (55–62 cm), for 30 days
+
+    Pass along
+      Jo      2 × vest (Lune 1m): outgrown
+      Bought  1 × vest (Wren newborn): outgrown
+
+    """)
+
+  _ = press(edit app, "sx")
+  restarted = App.load(folder)
+  expect to_buy(restarted).is_empty() and restarted.next_opening() is none
+  expect io.read_text("baby/bought.csv") == "{bought}\nany;vest;3;Wren;3m;\n"
+}
+
+test "a tick from a copy that hasn't reloaded keeps the other parent's" {
+  var one = load(two_vests()), other = load(two_vests())
+  _ = press(edit one, "sx")
+  _ = press(edit other, "s{down}x")
+  expect io.read_text("baby/bought.csv")
+    == "{bought_headings}vest,3,Wren,newborn,any\nvest,3,Wren,3m,any\n"
+  expect to_buy(other).is_empty()
+}
+
+type Obstacle = mistake | full_disk | link
+
+test "if a tick can't be saved, the plan stays and the notice says why" {
+  var app = load(two_vests())
+  why = match each(Obstacle.all) {
+    :mistake => {
+      io.save("baby/growth.csv", "date,length\nsoon,50")
+      "growth.csv, line 2: "
+    }
+    :full_disk => {
+      Fs.free_bytes = 0
+      `"baby/bought.csv": `
+    }
+    :link => {
+      file_details.make_symlink("garments.csv", "baby/bought.csv")
+      "bought.csv: it's linked with garments.csv"
+    }
+  }
+
+  (files, lines) = (copy Fs.files, to_buy(app))
+  expect press(edit app, "s{down}x").contains("\nNot saved: {why}")
+  expect Fs.files == files and to_buy(app) == lines and app.row == 1
 }

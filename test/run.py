@@ -50,7 +50,11 @@ play([("", "Still needed"), ("m", "What suits"), ("k", "Suitable"), ("bo", "Open
 # The next run remembers the bag that was opened.
 assert "Tom and Ana  needed now" in subprocess.check_output([*COMMAND, "--print"]).decode()
 
-# Nothing was written but opened.txt.
-assert sorted(os.listdir("baby")) == sorted(["opened.txt", *(s.name for s in sheets)])
+# It remembers what was ticked off, too.
+play([("", "Still needed"), ("s", "To buy"), ("\x1b[B" * 6 + "x", "Bought 3 × romper"), ("q", "")])
+assert "× romper, Nordvik" not in subprocess.check_output([*COMMAND, "--print"]).decode()
+
+# Nothing was written but opened.txt and bought.csv.
+assert sorted(os.listdir("baby")) == sorted(["opened.txt", "bought.csv", *(s.name for s in sheets)])
 for sheet in sheets:
     assert pathlib.Path("baby", sheet.name).read_bytes() == sheet.read_bytes(), sheet.name
