@@ -31,7 +31,8 @@ pub fn season_name(kind: Str, wants: [Want]) -> Text {
 
 fn needs_of(kind: Str, days: [Day], garments: [Garment], wants: [Want]) -> List<Need> {
   owned = garments.filter(one => one.kind == kind)
-  wanted = List.filled_by(12, position => supply.wanted_in(position + 1, kind, wants))
+  asked = wants.filter(want => want.kind == kind)
+  wanted = List.filled_by(12, position => supply.wanted_in(position + 1, kind, asked))
   days.filter_map(day => {
     count = wanted[day.date.month - 1] - supply.count_on(day, owned)
     if count > 0 { Need { day, count } } else { none }
