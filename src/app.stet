@@ -44,6 +44,7 @@ pub fn App.go_to(edit self, page: Page) {
 // Marks the chosen bag as opened, or as not. The screen changes only once that's saved.
 pub fn App.toggle_opened(edit self) {
   claim before Folder.mark(_, marked, _) { marked == (old self).plan.bags[old @bag].name }
+  claim before Folder.mark(_, marked, _) { not bags.is_bought(marked) }
 
   name = @plan.bags[@bag].name
   if bags.is_bought(name) {
@@ -62,6 +63,16 @@ pub fn App.toggle_opened(edit self) {
 
 // Saves the selected line of the shopping list as bought, and reloads.
 pub fn App.tick(edit self) {
+  claim Folder.tick.calls.size <= 1
+  claim before Folder.tick(_, kind, saved, _) {
+    (old self).plan.shopping.get(old @row) is some(selected)
+      and selected.kind == kind
+      and selected.purchase == saved
+  }
+
+  // The plan stays as it is unless the tick has been saved.
+  claim before App.reload(_) { Folder.tick returned _ }
+
   line = @plan.shopping.get(@row) else return
   purchase = line.purchase else {
     @notice = "Add a size to sizes.csv that fits these days, and then press r."

@@ -45,6 +45,12 @@ fn local_date() -> Date { zone.local(system.time_zone()).to_local(Clock.now()).d
 
 // The names of the plan's bags that opened.txt lists, one on each line. Bought is always opened.
 pub fn Folder.read_opened(self, plan: Plan) -> Set<Text> {
+  claim if succeeds {
+    every bag in plan.bags {
+      if bags.is_bought(bag.name) { result.has(bag.name) }
+    }
+  }
+
   text = @read_if_there("opened.txt") else ""
   var keys = Set.of(sheet.plain_lines("opened.txt", text).map(name => names.key(name)))
   _ = keys.add(names.key(bags.bought))

@@ -133,6 +133,8 @@ fn bought_rows(text: Text?) -> List<Row> {
 
 // The text of bought.csv with one more row.
 pub fn with_purchase(bought: Text?, kind: Str, one: Purchase, season_name: Str) -> Text {
+  claim if succeeds and bought is some(before) { result.starts_with(before) }
+
   text = bought else "{bought_columns.join(",")}\n"
   cells: List<Text> = [kind, "{one.count}", one.size.maker, one.size.label, season_name]
   sheet.with_row("bought.csv", text, bought_columns, cells)

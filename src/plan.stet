@@ -108,6 +108,20 @@ pub fn Plan.new(lists: Lists, today: Date) -> Plan {
     }
   }
 
+  // The shopping list leaves no day short that a listed size fits, and no fewer garments would do.
+  claim if succeeds {
+    every kind: Text {
+      shopping.is_least_enough(
+        shopping.of_kind(result.shopping, kind),
+        kind,
+        result.days,
+        lists.garments,
+        lists.wants,
+        lists.sizes,
+      )
+    }
+  }
+
   days = growth.forecast(lists.estimate, today)
     else fail Mistake { file: "growth.csv", message: "it ends before {today}, so add a later date" }
   items = lists.garments.map(garment => Item { garment, advice: garment.advice(days) })

@@ -64,6 +64,7 @@ pub fn rows(file: Str, text: Str, columns: [Str]) -> List<Row> {
 // each of `columns`, and any other column is left blank.
 pub fn with_row(file: Str, text: Str, columns: [Str], cells: [Text]) -> Text {
   require cells.size == columns.size
+  claim if succeeds { result.starts_with(text) }
 
   separator = separator_of(text, columns)
   (_, header) = filled_lines(file, text, separator).first()
