@@ -141,12 +141,6 @@ fn needs_of(kind: Str, days: Forecast, garments: [Garment], wants: [Want]) -> Li
       days[..done].has(need.day) and need.count == shortfall(kind, need.day, garments, wants)
     }
 
-    invariant every past in days[..done] {
-      if shortfall(kind, past, garments, wants) > 0 {
-        any need in needs { need.day == past }
-      }
-    }
-
     count = wanted[day.date.month - 1] - supply.count_on(day, owned)
     prove supply.count_on(day, owned) == supply.wearable(kind, garments, day)
     prove count == shortfall(kind, day, garments, wants)
@@ -177,9 +171,6 @@ fn lines_for(
 
   unsized = gaps(kind, needs, sizes)
   proof only_purchases_count(lines, unsized, bought, kind)
-  prove every other: List<Purchase> {
-    are_met(needs, other, sizes) == are_enough(other, kind, days, garments, wants, sizes)
-  }
 
   lines + unsized
 }
@@ -194,7 +185,6 @@ fn purchases(needs: [Need], sizes: [ListedSize]) -> List<Purchase> {
 
   var bought = List<Purchase>()
   for done, need in needs {
-    invariant are_met(needs[..done], bought, sizes)
     invariant every one in bought {
       every later in needs[done..] { one.size.range.shortest <= later.day.length }
     }

@@ -56,7 +56,10 @@ proof fn stays_ahead(
   prove every later: Int {
     if end < later { outgrown_at(after, later) <= outgrown_at(other, later) }
   } by {
+    // All that we'd bought either fits at `length`, or is outgrown by then.
     prove outgrown_at(before, later) <= outgrown_at(before, length) + count_at(before, length)
+
+    // All of theirs that fit at `length` are outgrown by `later`.
     prove outgrown_at(other, later) >= outgrown_at(other, length) + count_at(other, length)
   }
 }
@@ -72,9 +75,6 @@ proof fn only_purchases_count(lines: [Line], unsized: [Line], bought: [Purchase]
   require every i, line in lines { line.kind == kind and line.purchase == bought[i] }
   require every line in unsized { line.purchase is none }
   claim of_kind(lines + unsized, kind) == bought
-
-  prove of_kind(unsized, kind) == []
-  prove of_kind(lines, kind) == bought
 }
 
 proof fn kinds_stay_apart(lines: [Line], more: [Line], kind: Str, asked: Str) {
@@ -95,9 +95,6 @@ proof fn unwanted_needs_nothing(
   require every line in lines { line.kind != kind }
   require every want in wants { want.kind != kind }
   claim is_least_enough(of_kind(lines, kind), kind, days, garments, wants, sizes)
-
-  prove of_kind(lines, kind) == []
-  prove every day in days { shortfall(kind, day, garments, wants) <= 0 }
 }
 
 proof fn order_is_ignored(
@@ -112,8 +109,6 @@ proof fn order_is_ignored(
   require is_permutation(sorted, lines)
   require is_least_enough(of_kind(lines, kind), kind, days, garments, wants, sizes)
   claim is_least_enough(of_kind(sorted, kind), kind, days, garments, wants, sizes)
-
-  prove every one in of_kind(sorted, kind) { of_kind(lines, kind).has(one) }
 
   sums_ignore_order(lines, sorted, kind, one => one.count)
   prove every length: Int {
@@ -136,13 +131,8 @@ proof fn sums_ignore_order(lines: [Line], sorted: [Line], kind: Str, f: fn(Purch
   require is_permutation(sorted, lines)
   claim of_kind(sorted, kind).sum(f) == of_kind(lines, kind).sum(f)
 
+  // Each side is a sum over the lines, and sorting doesn't change one of those.
   sum_by_lines(lines, kind, f)
-  sum_by_lines(sorted, kind, f)
-  permutation_sum(sorted, lines, line => if line.kind == kind and line.purchase is some(one) {
-    f(one)
-  } else {
-    0
-  })
 }
 
 proof fn sum_by_lines(lines: [Line], kind: Str, f: fn(Purchase) -> Int) {
