@@ -1,5 +1,6 @@
 import io
 import ./fixtures { baby_folder, date, disk_with, three_bags }
+import ./model { Family }
 
 with Fs, Disk, FileInfo, FileControl = disk_with(three_bags())
 
@@ -67,5 +68,40 @@ test "however the lists and the date change, a reload keeps each choice that's s
   if bag is some(name) and bag_now is not none {
     app.toggle_opened()
     expect app.folder.read_opened(loaded.plan).keys() == [name.typed]
+  }
+}
+
+// Each tick goes through bought.csv, so this covers what's written there and how it's read back.
+test "once every line is ticked, in any order, only days that no size fits are short" (
+  family: Family,
+  choices: [u8; 4],
+) {
+  run_as_written()
+  model = family.model()
+  Fs.files = disk_with(family.sources()).files
+  var app = App.load(Folder { ..baby_folder(), fixed_date: model.today })
+  listed = app.plan.shopping.sum(line => line.purchase?.count else 0)
+  had = app.plan.items.sum(item => item.garment.count)
+
+  var ticks = 0
+  loop {
+    lines = app.plan.shopping.filter(line => line.purchase is not none)
+    if lines.is_empty() { break }
+    app.row =
+      app.plan.shopping.find(lines[choices[ticks % 4] % lines.size]) else panic("it's there")
+    app.tick()
+    expect app.notice is some(notice) and notice.starts_with("Bought ")
+    ticks += 1
+    expect ticks <= listed
+  }
+
+  expect app.plan.items.sum(item => item.garment.count) == had + listed
+  for day in app.plan.days {
+    if not model.offers.any(offer => offer.fitting.has(day.date)) { continue }
+    for want in app.plan.wants.filter(want => want.season.has(day.date.month)) {
+      suiting =
+        app.plan.items.filter(item => item.garment.kind == want.kind and item.garment.suits(day))
+      expect suiting.sum(item => item.garment.count) >= want.count
+    }
   }
 }

@@ -127,7 +127,7 @@ fn maker_and_label(position: Int) -> (Text, Text) { ("m{position / 3}", "{positi
 
 fn Piece.is_in_bought_csv(self) -> Bool { @bag == :bought and @is_ticked }
 
-fn Family.sources(self) -> Sources {
+pub fn Family.sources(self) -> Sources {
   var sources = Sources {
     garments: "bag,kind,count,maker,label,season\n",
     sizes: "maker,label,from,to\n",

@@ -1,5 +1,6 @@
 #!/usr/bin/env python3
 """Types into the built program, on a terminal of its own, with a copy of the example."""
+import concurrent.futures
 import fcntl
 import os
 import pathlib
@@ -53,6 +54,11 @@ assert "Tom and Ana  needed now" in subprocess.check_output([*COMMAND, "--print"
 # It remembers what was ticked off, too.
 play([("", "Still needed"), ("s", "To buy"), ("\x1b[B" * 6 + "x", "Bought 3 × romper"), ("q", "")])
 assert "× romper, Nordvik" not in subprocess.check_output([*COMMAND, "--print"]).decode()
+
+# Eight copies tick the first line at once, and every tick is kept.
+with concurrent.futures.ThreadPoolExecutor(8) as pool:
+    list(pool.map(play, [[("", "Still needed"), ("sx", "Bought "), ("q", "")]] * 8))
+assert len(pathlib.Path("baby/bought.csv").read_text().splitlines()) == 2 + 8
 
 # Nothing was written but opened.txt and bought.csv.
 assert sorted(os.listdir("baby")) == sorted(["opened.txt", "bought.csv", *(s.name for s in sheets)])
