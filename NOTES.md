@@ -3,6 +3,9 @@
 ## Open questions
 - **If we both tick the same line, did we buy it once or twice?** Here each tick adds its row, since
   none may be lost, so it counts twice until one row is deleted.
+- **Is a warning enough when the disk fails in the last moment of a tick?** The row can then be in
+  bought.csv though the save failed. Taking it out could lose the other parent's tick of the same
+  line, so the notice says that it may have got through, and to press `r` first.
 
 ## Rules that must always hold
 1. Whether a garment fits depends on its maker's length range, and never on the age on its label.
@@ -73,7 +76,8 @@
 - Today is the local date when the lists were last loaded.
 - A bag shows as opened only once that's saved. A line in opened.txt for an unknown bag is kept.
 - Neither opened.txt nor bought.csv is written while it's one file with a list or with the other,
-  through a link. A list that's a link to somewhere outside the folder can't be read.
+  through a link. A file that's a link to somewhere outside the folder can't be read.
 - A month's page has the worst shortages first, and ends in … if some kinds don't fit. It has room
   for 14 at 80 by 24.
+- The shopping page wraps its lines, and gives the selected one's date under them.
 - Under the table, the selected garment's bag and note are given in full, up to three lines.

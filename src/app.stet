@@ -1,4 +1,5 @@
 // What's loaded, and where the parents are in it.
+import io
 import ./bags { Opening }
 import ./folder { Folder }
 import ./names
@@ -80,7 +81,16 @@ pub fn App.tick(edit self) {
   }
 
   @folder.tick(line.kind, purchase, shopping.season_name(line.kind, @plan.wants)) catch e {
-    @notice = "Not saved: {e}"
+    // A disk can fail once the row is in the file. Taking it out again could lose the other
+    // parent's tick of the same line.
+    is_in_doubt = e is io.Error { reason: :other, .. }
+    advice = if is_in_doubt {
+      ". It may have got through, so press r before you try again."
+    } else {
+      ""
+    }
+
+    @notice = "Not saved: {e}{advice}"
     return
   }
 

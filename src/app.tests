@@ -105,3 +105,18 @@ test "once every line is ticked, in any order, only days that no size fits are s
     }
   }
 }
+
+test "on a failing disk, the notice never misleads about whether a tick was saved" {
+  var app = App { ..App.load(baby_folder()), page: :shopping }
+  simulate(() => app.tick())
+
+  notice = app.notice else panic("a tick always says something")
+  is_saved = (Fs.files.get("baby/bought.csv") else []).contains("bodysuit,1,Lune,3m,any")
+  if notice.starts_with("Bought ") {
+    expect is_saved
+  } else {
+    expect notice.starts_with("Not saved: ")
+    expect not is_saved
+      or notice.ends_with("It may have got through, so press r before you try again.")
+  }
+}
