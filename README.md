@@ -1,7 +1,8 @@
 # The Next Box of Clothes
 
 Browses bags of handed-down baby clothes by when they should fit, and whether they'll suit the
-season by then. It tells you which bag to open next, what's still needed and what to pass along.
+season by then. It tells you which bag to open next, what's still needed, what to buy and what to
+pass along.
 
 ```
  Garment                         Bag          JFMAMJJASOND… To wear
@@ -28,9 +29,11 @@ for 80 by 24 or more.
 |-|-|
 | `n` | shows the next bag, what's needed and what to pass along |
 | `m`, `k`, `b` | browses by month, kind of garment or bag |
+| `s` | shows the shopping list |
 | ← → | chooses the month, kind, bag or panel |
 | ↑ ↓ | moves through the list |
 | `o` | marks the bag you're browsing as opened, or unmarks it |
+| `x` | ticks off the selected line of the shopping list as bought, and reloads |
 | `r` | reloads the lists after you've edited them |
 | `p` | quits, and prints the plan |
 | `q` | quits |
@@ -40,8 +43,8 @@ falls back to the first, and you're told so if it's the one on the page.
 
 ## The lists
 
-They're five CSV files in one folder, saved as UTF-8. The program writes only opened.txt, beside
-them.
+They're five CSV files in one folder, saved as UTF-8. The program writes only opened.txt and
+bought.csv, beside them.
 
 | File | Columns | Notes |
 |-|-|-|
@@ -67,9 +70,24 @@ low for part of that month, the plan adds a warning such as `(no warm hat on 26 
 is judged only up to the end of your estimate, and a garment that isn't outgrown by then is always
 kept.
 
+## Shopping
+
+The shopping list has the fewest garments that give you enough on every day, each in the size that
+lasts longest. The printed plan has it under "To buy".
+
+    from 1 Jul 2027   3 × romper, Nordvik 74 (68–74 cm), for 61 days
+
+The date is when you first need them. The days are those on which they suit, and the lines above
+would leave you short. Sizes come only from sizes.csv, so where none fits, a line reads
+`vest, no size listed, for 9 days` until you add one.
+
+`x` adds the selected line to bought.csv, whose columns are kind, count, maker, label and season.
+To undo or correct a tick, edit that file and press `r`. It's read as garments.csv is, and what's in
+it counts like any other garment. It's all in a bag called "Bought", which is always opened.
+
 ## What's proved, and what's tested
 
-Proved of the whole plan, given the garments, wanted counts and estimate as they were read:
+Proved of the whole plan, given the garments, sizes, wanted counts and estimate as they were read:
 
 - The plan has every day from today, or from a later birth, to the end of your estimate, in order.
   Each day's length is on the straight line between your figures, so the baby never shrinks. The
@@ -85,23 +103,31 @@ Proved of the whole plan, given the garments, wanted counts and estimate as they
   So with no shortage and no warning, you have enough on each of the plan's days in that month.
 - The next bag is unopened, and nothing in another unopened bag can be worn sooner. One is named
   whenever an unopened bag has anything to wear.
+- The shopping list has only listed sizes. With all of it, no day is short unless no listed size
+  fits it, and for each kind, no fewer garments in listed sizes would do that.
 
 Proved of reading the lists, once a file has been split into rows and the sizes have been read:
 
-- If the lists are accepted, each row of garments.csv is one garment, with the range that's listed
-  for its own maker and label, and no kind has two wanted counts for one month.
+- If the lists are accepted, each row of garments.csv and bought.csv is one garment, with the range
+  that's listed for its own maker and label, and no kind has two wanted counts for one month.
 - They're never accepted while sizes.csv or growth.csv has a length with no unit that's above 0 and
   below 40, or while one kind is another with "s" or "es" added. That other lengths and kinds are
   accepted is only tested.
 
 Proved of a reload: the chosen bag is still chosen after it, so long as the new plan has that bag.
 Marking only ever asks to save the chosen bag. What's then written to opened.txt is only tested.
+Bought counts as opened whenever the folder is loaded, and marking never asks to save it.
+
+Proved of a tick: it asks at most once to save, with the selected line's kind, size and count, and
+reloads only if that succeeded. Adding a row to bought.csv's text keeps all that was there. The row
+itself, and that it reaches the disk and is never lost, are only tested.
 
 The proofs are about calls that return, and only the forecast is proved never to crash.
 
-The compiler checks that only marking a bag writes to a file, and at run time any write but to
-opened.txt is denied. Also checked at run time: that the estimate which was read is in order, and
-that each month's days are an unbroken run.
+The compiler checks that only marking a bag and ticking write to a file, and at run time any write
+but to opened.txt or bought.csv is denied. Also checked at run time: that the estimate which was
+read is in order, that each month's days are an unbroken run, and that the lists can still be read
+with a tick's row, before it's saved.
 
 Only tested:
 
@@ -110,11 +136,13 @@ Only tested:
   count and season, and that every row of the other four lists is used.
 - Ties between bags or between worst days, and whether the reason for passing along is "outgrown"
   or "wrong season".
+- The shopping list's dates, days and order, which size is chosen where several would do, and its
+  "no size listed" lines.
 - What each key does. So is that a reload keeps the page, month and kind, and what happens to a
   choice that's gone.
-- Today's date, and saving opened bags, also with crashes and several writers.
-- That a list isn't changed through a link between it and opened.txt.
+- Today's date, and saving opened bags and ticks, also with crashes and several writers.
+- That a list isn't changed through a link between it and opened.txt or bought.csv.
 - All that's shown or printed. On generated lists, an independent model is compared with the plan,
-  with the printed plan word for word, and with the counts, timelines and advice on the month, kind
-  and bag pages. The `…` for later months is tested on generated plans, at 80 to 200 columns. The
-  rest of the screen is tested by examples.
+  with the printed plan and the shopping page word for word, and with the counts, timelines and
+  advice on the month, kind and bag pages. The `…` for later months is tested on generated plans, at
+  80 to 200 columns. The rest of the screen is tested by examples.
