@@ -118,16 +118,20 @@ fn expect_mark_reads_back(name: Str) {
   baby_folder().mark(bag, true)
   expect baby_folder().read_opened(plan).keys() == [bag]
   baby_folder().mark(bag, false)
-  expect baby_folder().read_opened(plan).is_empty()
+  expect baby_folder().read_opened(plan).is_empty() == (names.key(bag) != "bought")
 }
 
-test "any bag that can be listed can be marked and unmarked" (name: Text) {
+test "any bag that can be listed can be marked, and unmarked unless it's Bought" (name: Text) {
   run_as_written()
   expect_mark_reads_back(name)
 }
 
 test "so can one with accents, or with a byte-order mark from a pasted file" {
   expect_mark_reads_back(each("Zoë", "ZOE\u{308}", "\u{feff}Ann"))
+}
+
+test "Bought stays opened whatever opened.txt says" {
+  expect_mark_reads_back(each("Bought", "BOUGHT"))
 }
 
 table Space  | typed: Str {
