@@ -400,12 +400,12 @@ test "that holds where the months only just fit, and where they only just don't"
   expect_later_months_marked(each(12, 13, 17, 18, 22, 23), 0, each(80, 81, 82, 83, 99, 100), false)
 }
 
-// What's highlighted after these keys, with each run of spaces and line breaks as one space.
+// What's highlighted after these keys, as one line. A row may wrap after a range's dash.
 fn selected_after(edit app: App, keys: Str) -> Text {
   var session = ui.Session.new((80, 24))
   session.send_keys(keys)
   frame = session.render((edit provider) => with ui.View = edit provider { show(edit app) })
-  ui.highlighted_text(frame).words().list().join(" ")
+  ui.highlighted_text(frame).words().list().join(" ").replace("– ", "–")
 }
 
 test "the arrows select a line to buy, and stop at both ends" {
