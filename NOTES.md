@@ -1,11 +1,10 @@
 # Notes
 
 ## Open questions
-- **If we both tick the same line, did we buy it once or twice?** Here each tick adds its row, since
-  none may be lost, so it counts twice until one row is deleted.
-- **Is a warning enough when the disk fails in the last moment of a tick?** The row can then be in
-  bought.csv though the save failed. Taking it out could lose the other parent's tick of the same
-  line, so the notice says that it may have got through, and to press `r` first.
+- **Should a bag go whole if it has nothing to wear by the end of our estimate, but something to
+  keep for later?** Here it doesn't, since that would break rule 2. Its page still says "Nothing in
+  it to wear by" and the date, and what can go is listed row by row. The example's "Sam from work"
+  is such a bag.
 
 ## Rules that must always hold
 1. Whether a garment fits depends on its maker's length range, and never on the age on its label.
@@ -23,6 +22,9 @@
 9. If we buy the whole shopping list, no day is short unless no listed size fits it, and no list of
    fewer garments would do that.
 10. A tick that's shown as saved is never lost, even if we both tick at once.
+11. A whole bag's line counts every garment in that bag, and none of them has a line of its own
+    under "Pass along".
+12. The Next page, the bag's page and the printed plan agree on which bags go whole.
 
 ## Other rules
 - A garment that suits any remaining day of a month counts for that month. There's a warning of the
@@ -33,6 +35,8 @@
 - The next bag is the unopened one with something to wear soonest, whether or not that kind is
   short. Of two that are needed on the same day, the one listed first in garments.csv is next. A bag
   with nothing to wear is never next.
+- A bag goes whole when it's unopened and every garment in it is to be passed along. It keeps its
+  place among the bags under "Pass along".
 - Garments count toward a month whether or not their bag has been opened.
 - A day is short of a kind when fewer garments suit it than are wanted in its month. For each kind,
   the shopping list goes through the days in order, and buys what's still missing in the size that
@@ -47,6 +51,9 @@
   typed there, joined by `+`.
 - A tick saves the line as it's shown, even if the lists have changed since. Nothing is saved if a
   reload would be refused, with or without the new row.
+- If we both tick the same line, it counts twice, until one row is deleted.
+- If the disk fails in the last moment of a tick, its row may be in bought.csv. It's left there, and
+  the notice says that it may have got through, and to press `r` first.
 - bought.csv is read as garments.csv is, just after it, so an empty one is a mistake. A bag column in
   it is ignored.
 - Bought garments are in a bag called "Bought", after the others. A bag of that name in garments.csv
