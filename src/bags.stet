@@ -51,6 +51,11 @@ pub fn Bag.first_wear(self) -> Date? {
   @items.filter_map(item => item.first_wear()).min_by(date => date.day_number())
 }
 
+// Having nothing to wear isn't enough, since what's kept for later may be worn after the estimate.
+pub fn Bag.goes_whole(self, opened: Set<Text>) -> Bool {
+  not opened.has(@name) and @items.all(item => item.advice.is_pass_along())
+}
+
 // Of two bags that are needed on the same day, this chooses the one that's listed first.
 pub fn next_opening(bags: [Bag], opened: Set<Text>) -> Opening? {
   claim if result is some(next) {

@@ -123,6 +123,10 @@ pub fn bag_page(edit app: App) {
 
 fn bag_status(app: App, bag: Bag) {
   if app.opened.has(bag.name) { return ui.label("Opened.", style: styles.good) }
+  if bag.goes_whole(app.opened) {
+    return ui.label("Pass the whole bag along, unopened.", style: styles.caution)
+  }
+
   first = bag.first_wear()
     else return ui.label("Nothing in it to wear by {words.full_date(app.plan.last_date())}.")
   needed = "It's needed {words.starting(first, app.plan.today)}."

@@ -72,6 +72,25 @@ pub fn two_vests() -> Sources {
   }
 }
 
+// Three bags for a baby who grows 2 mm a day. Lune 1m fits until 21 January 2027, and Wren 3m from
+// 26 January until 2 March.
+pub fn late_bags() -> Sources {
+  Sources {
+    garments: """
+      bag,kind,count,maker,label,season,note
+      Jo,vest,2,Lune,1m,any,
+      Sam,vest,1,Lune,1m,any,
+      Sam,vest,3,Wren,3m,any,
+      Kit,hat,,Lune,1m,any,
+      Jo,romper,3,Wren,3m,summer,lemons
+      """,
+    sizes: "maker,label,from,to\nLune,1m,50,54\nWren,3m,55,62",
+    growth: "date,length\n2027-01-01,50\n2027-03-22,66",
+    seasons: "season,from,to\nsummer,Jun,Aug",
+    wanted: "kind,count,season\nvest,3,any",
+  }
+}
+
 const example_garments: Str = embed "../example/garments.csv"
 const example_sizes: Str = embed "../example/sizes.csv"
 const example_growth: Str = embed "../example/growth.csv"

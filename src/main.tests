@@ -2,7 +2,7 @@
 import sockets { FakeSignals }
 import system { FakeEnv, FakeLog, FakeStdin, FakeStdout }
 import unix { FakeTerminal }
-import ./fixtures { disk_with, three_bags, two_vests }
+import ./fixtures { disk_with, late_bags, three_bags, two_vests }
 import ./lists { Sources }
 
 with Env = FakeEnv { vars: Map(), arguments: ["baby", "--today", "2027-02-20"] },
@@ -43,6 +43,26 @@ test "p leaves the plan printed once the screen has closed" {
   run_as_written()
   Stdin.after(1s, "p")
   expect main() == 0 and Stdout.out.ends_with("1 × hat (Lune 3m): wrong season\n")
+}
+
+test "p prints a bag row by row once it's marked, and whole once it's unmarked" {
+  run_as_written()
+  (marks, jo) = each(
+    ("o", "2 × vest (Lune 1m): outgrown\n       3 × romper, lemons (Wren 3m): wrong season"),
+    ("oo", "the whole bag, unopened (5 garments)"),
+  )
+  Fs.files = disk_with(late_bags()).files
+  Env.arguments = ["baby", "--today", "2027-02-01"]
+  left = "\x1b[D"
+  Stdin.after(1s, "b{left}{marks}p")
+  expect main() == 0
+  expect Stdout.out.ends_with("""
+    Pass along
+      Jo   {jo}
+      Sam  1 × vest (Lune 1m): outgrown
+      Kit  the whole bag, unopened (1 garment)
+
+    """)
 }
 
 test "--print needs no terminal" {

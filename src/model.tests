@@ -393,9 +393,22 @@ pub fn Model.to_buy(self) -> Answer {
   answer
 }
 
+// It's unopened, and has nothing left to wear, before the estimate's end or after it.
+pub fn Model.goes_whole(self, bag: BagName) -> Bool {
+  not @opened.has(bag)
+    and not @rows.any(row => row.piece.bag == bag and row.verdict is :wear | :keep)
+}
+
 pub fn Model.pass_along(self) -> Answer {
   var answer: Answer = []
   for bag in @bags() {
+    if @goes_whole(bag) {
+      count = @rows.filter(row => row.piece.bag == bag).sum(row => row.piece.count)
+      amount = if count == 1 { "(1 garment)" } else { "({count} garments)" }
+      answer.push(("{bag.typed}", ["the whole bag, unopened {amount}"]))
+      continue
+    }
+
     lines = @rows
       .filter(row => row.piece.bag == bag and row.verdict is :outgrown | :wrong_season)
       .map(row => "{row.description()} ({row.size}): {@verdict(row)}")

@@ -56,12 +56,18 @@ fn to_buy(plan: Plan) -> Section {
   Section { title: "To buy", entries, if_empty: nothing_needed(plan) }
 }
 
-pub fn pass_along(plan: Plan) -> Section {
-  entries = plan.bags.map(bag => spares(plan, bag)).filter(entry => not entry.lines.is_empty())
+pub fn pass_along(plan: Plan, opened: Set<Text>) -> Section {
+  entries =
+    plan.bags.map(bag => spares(plan, bag, opened)).filter(entry => not entry.lines.is_empty())
   Section { title: "Pass along", entries, if_empty: "Nothing yet." }
 }
 
-fn spares(plan: Plan, bag: Bag) -> Entry {
+fn spares(plan: Plan, bag: Bag, opened: Set<Text>) -> Entry {
+  if bag.goes_whole(opened) {
+    count = bag.items.sum(item => item.garment.count)
+    return Entry { heading: bag.name, lines: [words.whole_bag(count)] }
+  }
+
   lines = bag.items.filter(item => item.advice.is_pass_along()).map(item => {
     reason = words.verdict(item.advice, plan.today)
     "{words.description(item.garment)} ({words.size_label(item.garment)}): {reason}"
@@ -74,7 +80,8 @@ fn spares(plan: Plan, bag: Bag) -> Entry {
 pub fn text(plan: Plan, opened: Set<Text>) -> Text {
   var out =
     "Baby clothes from {words.full_date(plan.today)} to {words.full_date(plan.last_date())}\n"
-  for section in [open_next(plan, opened), still_needed(plan), to_buy(plan), pass_along(plan)] {
+  sections = [open_next(plan, opened), still_needed(plan), to_buy(plan), pass_along(plan, opened)]
+  for section in sections {
     out += "\n{section.title}\n"
     if section.entries.is_empty() { out += "  {section.if_empty}\n" }
     width = section.entries.map(entry => unicode.display_width(entry.heading)).max() else 0

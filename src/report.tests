@@ -1,4 +1,4 @@
-import ./fixtures { example, no_bags, plan_on, three_bags, two_vests }
+import ./fixtures { example, late_bags, no_bags, plan_on, three_bags, two_vests }
 import ./lists
 import ./model { Answer, Family, written }
 
@@ -37,7 +37,7 @@ test "the report gives the next bag, the shortages, what to buy and what to pass
 test "a bag that was outgrown unopened is passed along, and isn't next" {
   report = text(plan_on("2027-03-03", three_bags()), Set())
   expect report.contains("Bo  needed now, for 4 × bodysuit\n")
-  expect report.contains("Ann  3 × bodysuit (Wren newborn): outgrown\n")
+  expect report.contains("Ann  the whole bag, unopened (4 garments)\n")
 }
 
 test "the same day of a later month isn't now" {
@@ -127,4 +127,52 @@ test "a line gives a first size's range, the days that no size fits, and one day
       lines: ["3 × vest, Wren 3m ({from}–62 cm), for {days} days"],
     },
   ]
+}
+
+const jo_and_kit_go_whole = """
+  Pass along
+    Jo   the whole bag, unopened (5 garments)
+    Sam  1 × vest (Lune 1m): outgrown
+    Kit  the whole bag, unopened (1 garment)
+
+  """
+
+test "an unopened bag with nothing left to wear has one line, in its own place" {
+  expected = """
+    Baby clothes from 1 Feb 2027 to 22 Mar 2027
+
+    Open next
+      Sam  needed now, for 3 × vest
+
+    Still needed
+      Mar 2027  (no vest on 3 Mar)
+
+    To buy
+      from 3 Mar 2027  vest, no size listed, for 20 days
+
+    {jo_and_kit_go_whole}
+    """
+  expect text(plan_on("2027-02-01", late_bags()), Set()) == expected
+}
+
+test "a bag goes whole only after the last day on which something in it can be worn" {
+  last_day = text(plan_on("2027-01-21", late_bags()), Set())
+  expect last_day.contains("Open next\n  Jo  needed now, for 2 × vest\n")
+  expect last_day.ends_with("Pass along\n  Jo  3 × romper, lemons (Wren 3m): wrong season\n")
+
+  day_after = text(plan_on("2027-01-22", late_bags()), Set())
+  expect day_after.contains("Open next\n  Sam  needed from 26 Jan 2027, for 3 × vest\n")
+  expect day_after.ends_with(jo_and_kit_go_whole)
+}
+
+test "once all is outgrown, no bag is next and every bag goes whole" {
+  report = text(plan_on("2027-03-03", late_bags()), Set())
+  expect report.contains("Open next\n  No unopened bag has anything to wear by 22 Mar 2027.\n")
+  expect report.ends_with("""
+    Pass along
+      Jo   the whole bag, unopened (5 garments)
+      Sam  the whole bag, unopened (4 garments)
+      Kit  the whole bag, unopened (1 garment)
+
+    """)
 }

@@ -82,7 +82,7 @@ fn plan_page(app: App) {
   })
 
   needed = report.still_needed(app.plan)
-  spare = report.pass_along(app.plan)
+  spare = report.pass_along(app.plan, app.opened)
   ui.row(height: :fill, () => {
     section_panel(needed)
     section_panel(spare)

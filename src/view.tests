@@ -1,7 +1,9 @@
 // A Session runs the view with no terminal.
 import file_details
 import io
-import ./fixtures { baby_folder, date, disk_with, example, no_bags, plan_on, three_bags, two_vests }
+import ./fixtures {
+  baby_folder, date, disk_with, example, late_bags, no_bags, plan_on, three_bags, two_vests,
+}
 import ./folder { Folder }
 import ./model { Family, Model, Row, month_of, written }
 import ./lists
@@ -210,6 +212,9 @@ test "so does a bag's page" (family: Family) {
     expect screen.contains("│ {to_wear} to wear, {to_keep} to keep for later, {to_pass} to pass")
     expect screen.contains("Open this one next.") == (model.next_bag()?.0 == bag)
     expect screen.contains("│ Opened.") == model.opened.has(bag)
+    expect screen.contains("│ Pass the whole bag along, unopened. │") == model.goes_whole(bag)
+    expect screen.contains("│ Nothing in it to wear by ")
+      == (not model.opened.has(bag) and to_wear == 0 and to_keep > 0)
     expect_garments(screen, model, rows)
   }
 }
@@ -278,10 +283,10 @@ test "all that's known of the selected garment can be read, on every page" (
   expect screen.contains("For any season. Wear it from 2 Mar 2027.") and screen.contains("q quit")
 }
 
-// Puts these lists in the folder, and loads them on 7 January 2027.
-fn load(sources: lists.Sources) -> App {
+// Puts these lists in the folder, and loads them.
+fn load(sources: lists.Sources, today: Str = "2027-01-07") -> App {
   Fs.files = disk_with(sources).files
-  App.load(Folder { ..baby_folder(), fixed_date: date("2027-01-07") })
+  App.load(Folder { ..baby_folder(), fixed_date: date(today) })
 }
 
 fn load_example() -> App { load(example()) }
@@ -478,7 +483,7 @@ test "x saves the selected line as bought, and the plan counts it" {
   }
 
   expect report.open_next(app.plan, app.opened) == report.open_next(before.plan, before.opened)
-  expect report.pass_along(app.plan) == report.pass_along(before.plan)
+  expect report.pass_along(app.plan, app.opened) == report.pass_along(before.plan, before.opened)
 }
 
 test "x saves nothing on a line with no size, with no lines, or on another page" {
@@ -513,7 +518,7 @@ test "a tick keeps a bought.csv that a spreadsheet has changed" {
       now  3 × vest, Wren 3m (55–62 cm), for 30 days
 
     Pass along
-      Jo      2 × vest (Lune 1m): outgrown
+      Jo      the whole bag, unopened (2 garments)
       Bought  1 × vest (Wren newborn): outgrown
 
     """)
@@ -555,4 +560,67 @@ test "if a tick can't be saved, the plan stays and the notice says why" {
   (files, lines) = (copy Fs.files, to_buy(app))
   expect press(edit app, "s{down}x").contains("\nNot saved: {why}")
   expect Fs.files == files and to_buy(app) == lines and app.row == 1
+}
+
+// What the Next page has under "Pass along", as one line, since the panel wraps what's long.
+fn passed_along(screen: Str) -> Text {
+  rows = screen.cut_text("Pass along").1 else panic("it isn't the Next page")
+  cells = rows.lines().filter_map(row => row.cut_text("│ ").1?.cut_text("│ ").1)
+  cells.map(cell => cell.trim_suffix("│")).join(" ").words().list().join(" ")
+}
+
+test "a whole bag's page says so, over its counts and its garments" {
+  var app = load(late_bags(), "2027-02-01")
+  expect press(edit app, "b").contains("│ Open this one next. It's needed now. │")
+
+  jo = press(edit app, left)
+  expect jo.contains("│ Pass the whole bag along, unopened. │") and not jo.contains("Nothing in it")
+  expect jo.contains("│ 0 to wear, 0 to keep for later, 5 to pass along. │")
+  expect jo.contains("│ 2 × vest Jo ·· outgrown │")
+  expect jo.contains("│ 3 × romper, lemons Jo □□ wrong season │")
+}
+
+test "o changes at once between a whole bag and its rows" {
+  var app = load(late_bags(), "2027-02-01")
+  others = "Sam · 1 × vest (Lune 1m): outgrown Kit · the whole bag, unopened (1 garment)"
+  whole = "Jo · the whole bag, unopened (5 garments) {others}"
+  expect passed_along(press(edit app, "")) == whole
+
+  jo = press(edit app, "b{left}o")
+  expect jo.contains("│ Opened. │") and not jo.contains("whole bag")
+  expect passed_along(press(edit app, "n"))
+    == "Jo · 2 × vest (Lune 1m): outgrown · 3 × romper, lemons (Wren 3m): wrong season {others}"
+
+  expect press(edit app, "b{left}o").contains("│ Pass the whole bag along, unopened. │")
+  expect passed_along(press(edit app, "n")) == whole
+}
+
+test "Bought never goes whole" {
+  sources = lists.Sources { ..late_bags(), bought: "{bought_headings}vest,2,Lune,1m,any" }
+  app = load(sources, "2027-02-01")
+  expect report.text(app.plan, app.opened).ends_with("""
+    Pass along
+      Jo      the whole bag, unopened (5 garments)
+      Sam     1 × vest (Lune 1m): outgrown
+      Kit     the whole bag, unopened (1 garment)
+      Bought  2 × vest (Lune 1m): outgrown
+
+    """)
+}
+
+test "nor does a bag with something to keep for after the estimate" {
+  var sources = late_bags()
+  sources.sizes += "\nWren,1y,74,80"
+  sources.garments += "\nJo,coat,1,Wren,1y,any,\nLou,coat,1,Wren,1y,any,"
+  var app = load(sources, "2027-02-01")
+  expect report.text(app.plan, app.opened).ends_with("""
+    Pass along
+      Jo   2 × vest (Lune 1m): outgrown
+           3 × romper, lemons (Wren 3m): wrong season
+      Sam  1 × vest (Lune 1m): outgrown
+      Kit  the whole bag, unopened (1 garment)
+
+    """)
+  jo_or_lou = press(edit app, each("b{left}", "b{right}{right}"))
+  expect jo_or_lou.contains("│ Nothing in it to wear by 22 Mar 2027. │")
 }

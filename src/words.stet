@@ -43,6 +43,10 @@ pub fn description(one: Garment) -> Text {
 
 pub fn size_label(one: Garment) -> Text { "{one.maker} {one.label}" }
 
+pub fn whole_bag(count: Int) -> Text {
+  "the whole bag, unopened ({count} {if count == 1 { "garment" } else { "garments" }})"
+}
+
 pub fn purchase(kind: Str, one: Purchase) -> Text {
   size = one.size
   range = lengths(size.range.shortest, size.range.longest)
