@@ -143,15 +143,13 @@ test "after a mistake, the last good plan stays on the screen" {
     and screen.contains("Ann, needed now")
 }
 
+fn family_app(family: Family) -> App {
+  App { folder: baby_folder(), plan: Frozen.of(family.plan()), opened: family.opened_bags() }
+}
+
 // A family's screen after these keys, with room for every month and every garment.
 fn family_screen(family: Family, keys: Str) -> Text {
-  var app = App {
-    folder: baby_folder(),
-    plan: Frozen.of(family.plan()),
-    opened: family.opened_bags(),
-  }
-
-  var session = ui.Session.new((130, 24 + family.pieces.size))
+  var app = family_app(family), session = ui.Session.new((130, 24 + family.pieces.size))
   session.send_keys(keys)
   render(edit session, edit app)
 }
@@ -623,4 +621,24 @@ test "nor does a bag with something to keep for after the estimate" {
     """)
   jo_or_lou = press(edit app, each("b{left}", "b{right}{right}"))
   expect jo_or_lou.contains("│ Nothing in it to wear by 22 Mar 2027. │")
+}
+
+test "the Next page passes along what the model does" (family: Family) {
+  var expected = family.model().pass_along().map(((bag, lines)) => "{bag} · {lines.join(" · ")}")
+  if expected.is_empty() { expected.push("Nothing yet.") }
+
+  var app = family_app(family), session = ui.Session.new((80, 24 + 2 * family.pieces.size))
+  expect passed_along(render(edit session, edit app)) == expected.join(" ")
+}
+
+test "a whole bag's line is in sight, even if we had scrolled far down its rows" {
+  var sources = late_bags()
+  sources.garments += "\nJo,vest,30,Lune,1m,any,".repeat(40)
+  var app = load(sources, "2027-02-01"), session = ui.Session.new((80, 24))
+  session.send_keys("b{left}on{right}{down.repeat(20)}")
+  expect not passed_along(render(edit session, edit app)).contains("Jo")
+
+  session.send_keys("b{left}on")
+  expect passed_along(render(edit session, edit app))
+    .starts_with("Jo · the whole bag, unopened (1205 garments) Sam")
 }

@@ -23,3 +23,10 @@ test "$(grep -c ' 1 × kind 0$' plan.txt)" = 36
 grep -q 'kind 0, no size listed, for 113 days$' plan.txt
 grep -q '101 × kind 0, Wren small (58–68 cm), for 140 days$' plan.txt
 grep -q '1 × kind 0, Wren large (76–110 cm), for 1096 days$' plan.txt
+
+# Once the baby has outgrown it all, every bag but the opened one goes whole.
+printf '2031-12-31,120\n' >> attic/growth.csv
+printf 'bag 7\n' > attic/opened.txt
+"$PROGRAM" attic --today 2031-12-01 --print > plan.txt
+test "$(grep -c ' the whole bag, unopened (50 garments)$' plan.txt)" = 199
+test "$(grep -c 'outgrown$' plan.txt)" = 50
