@@ -53,6 +53,9 @@ pub fn Bag.first_wear(self) -> Date? {
 
 // Having nothing to wear isn't enough, since what's kept for later may be worn after the estimate.
 pub fn Bag.goes_whole(self, opened: Set<Text>) -> Bool {
+  claim result
+    == not (opened.has(@name) or @items.any(item => item.advice is :wear(_) | :too_early))
+
   not opened.has(@name) and @items.all(item => item.advice.is_pass_along())
 }
 

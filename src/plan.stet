@@ -92,6 +92,17 @@ pub fn Plan.new(lists: Lists, today: Date) -> Plan {
     }
   }
 
+  // Nothing that could ever be worn again leaves in a bag that goes whole.
+  claim if succeeds {
+    every bag in result.bags {
+      every opened: Set<Text>, day: Day {
+        if bag.goes_whole(opened) and could_come(day, lists.estimate, today) {
+          every one in lists.garments { one.bag != bag.name or not one.suits(day) }
+        }
+      }
+    }
+  }
+
   // What's outgrown by the end, with no day to be worn before that, is always passed along.
   claim if succeeds {
     every item in result.items {

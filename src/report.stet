@@ -56,7 +56,21 @@ fn to_buy(plan: Plan) -> Section {
   Section { title: "To buy", entries, if_empty: nothing_needed(plan) }
 }
 
+spec fn count_in(plan: Plan, bag: Text) -> Int {
+  plan.items.filter(item => item.garment.bag == bag).sum(item => item.garment.count)
+}
+
 pub fn pass_along(plan: Plan, opened: Set<Text>) -> Section {
+  // A whole bag is listed once, with just one line, which counts every garment that's in it.
+  claim result.entries.all_distinct(entry => entry.heading)
+  claim every bag in plan.bags {
+    if bag.goes_whole(opened) {
+      any entry in result.entries {
+        entry.heading == bag.name and entry.lines == [words.whole_bag(count_in(plan, bag.name))]
+      }
+    }
+  }
+
   entries =
     plan.bags.map(bag => spares(plan, bag, opened)).filter(entry => not entry.lines.is_empty())
   Section { title: "Pass along", entries, if_empty: "Nothing yet." }
