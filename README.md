@@ -70,6 +70,17 @@ low for part of that month, the plan adds a warning such as `(no warm hat on 26 
 is judged only up to the end of your estimate, and a garment that isn't outgrown by then is always
 kept.
 
+## Passing along
+
+If a bag is unopened and everything in it can go, "Pass along" has one line for it, and its own page
+says "Pass the whole bag along, unopened."
+
+    Jo   the whole bag, unopened (5 garments)
+    Sam  1 × vest (Lune 1m): outgrown
+
+What can go from any other bag is listed row by row. That includes an opened bag, and one that has
+nothing to wear yet but something to keep for after your estimate ends.
+
 ## Shopping
 
 The shopping list has the fewest garments that give you enough on every day, each in the size that
@@ -103,6 +114,9 @@ Proved of the whole plan, given the garments, sizes, wanted counts and estimate 
   So with no shortage and no warning, you have enough on each of the plan's days in that month.
 - The next bag is unopened, and nothing in another unopened bag can be worn sooner. One is named
   whenever an unopened bag has anything to wear.
+- A bag goes whole exactly when it's unopened and has nothing to wear or to keep for later. Nothing
+  in it could ever be worn again. The "Pass along" list then has just one line for it, which counts
+  every garment in it. That line's wording, and the rows of other bags, are only tested.
 - The shopping list has only listed sizes. With all of it, no day is short unless no listed size
   fits it, and for each kind, no fewer garments in listed sizes would do that.
 
@@ -143,6 +157,7 @@ Only tested:
 - Today's date, and saving opened bags and ticks, also with crashes and several writers.
 - That a list isn't changed through a link between it and opened.txt or bought.csv.
 - All that's shown or printed. On generated lists, an independent model is compared with the plan,
-  with the printed plan and the shopping page word for word, and with the counts, timelines and
-  advice on the month, kind and bag pages. The `…` for later months is tested on generated plans, at
-  80 to 200 columns. The rest of the screen is tested by examples.
+  with the printed plan, the shopping page and the Next page's "Pass along" word for word, and with
+  the counts, timelines and advice on the month, kind and bag pages. That's how the pages and the
+  printed plan are tested to agree on which bags go whole. The `…` for later months is tested on
+  generated plans, at 80 to 200 columns. The rest of the screen is tested by examples.
