@@ -98,7 +98,10 @@ it counts like any other garment. It's all in a bag called "Bought", which is al
 
 ## What's proved, and what's tested
 
-Proved of the whole plan, given the garments, sizes, wanted counts and estimate as they were read:
+The proofs are about the answers that the program works out. That the screen and the printed plan
+show those answers is only tested.
+
+Proved of the plan, taking your lists and your opened bags as they were read:
 
 - The plan has every day from today, or from a later birth, to the end of your estimate, in order.
   Each day's length is on the straight line between your figures, so the baby never shrinks. The
@@ -114,11 +117,12 @@ Proved of the whole plan, given the garments, sizes, wanted counts and estimate 
   So with no shortage and no warning, you have enough on each of the plan's days in that month.
 - The next bag is unopened, and nothing in another unopened bag can be worn sooner. One is named
   whenever an unopened bag has anything to wear.
-- A bag goes whole exactly when it's unopened and has nothing to wear or to keep for later. Nothing
-  in it could ever be worn again. The "Pass along" list then has just one line for it, which counts
-  every garment in it. That line's wording, and the rows of other bags, are only tested.
-- The shopping list has only listed sizes. With all of it, no day is short unless no listed size
-  fits it, and for each kind, no fewer garments in listed sizes would do that.
+- If a bag is unopened and has nothing to wear or to keep for later, nothing in it could ever be worn
+  again. "Pass along" has just one line for it, which counts all its garments. That no other bag gets
+  a "whole bag" line is only tested.
+- If you buy the whole shopping list, you have enough on every day that a size in sizes.csv fits. It
+  uses only those sizes, and no fewer garments in them would do. This takes what you buy to suit
+  every month in which its kind is wanted.
 
 Proved of reading the lists, once a file has been split into rows and the sizes have been read:
 
@@ -128,15 +132,15 @@ Proved of reading the lists, once a file has been split into rows and the sizes 
   below 40, or while one kind is another with "s" or "es" added. That other lengths and kinds are
   accepted is only tested.
 
-Proved of a reload: the chosen bag is still chosen after it, so long as the new plan has that bag.
-Marking only ever asks to save the chosen bag. What's then written to opened.txt is only tested.
-Bought counts as opened whenever the folder is loaded, and marking never asks to save it.
+Proved of reloading, marking and ticking:
 
-Proved of a tick: it asks at most once to save, with the selected line's kind, size and count, and
-reloads only if that succeeded. Adding a row to bought.csv's text keeps all that was there. The row
-itself, and that it reaches the disk and is never lost, are only tested.
+- After a reload, the same bag is chosen, so long as it's still listed.
+- Marking only ever tries to save the chosen bag, and never Bought. Bought is read as opened,
+  whatever opened.txt says.
+- A tick makes at most one try at saving, with the selected line's kind, size and count. It reloads
+  only if that worked.
 
-The proofs are about calls that return, and only the forecast is proved never to crash.
+Only working out each day's length is proved never to crash.
 
 The compiler checks that only marking a bag and ticking write to a file, and at run time any write
 but to opened.txt or bought.csv is denied. Also checked at run time: that the estimate which was
@@ -148,13 +152,16 @@ Only tested:
 - Splitting files into rows with none skipped, the file and line of a mistake, matching names, and
   reading lengths, dates, counts and seasons. So is that a garment gets its own row's bag, kind,
   count and season, and that every row of the other four lists is used.
-- Ties between bags or between worst days, and whether the reason for passing along is "outgrown"
-  or "wrong season".
+- Reading which bags are opened from opened.txt.
+- Which rows "Pass along" lists, and whether each says "outgrown" or "wrong season".
+- Ties between bags or between worst days.
 - The shopping list's dates, days and order, which size is chosen where several would do, and its
   "no size listed" lines.
 - What each key does. So is that a reload keeps the page, month and kind, and what happens to a
   choice that's gone.
-- Today's date, and saving opened bags and ticks, also with crashes and several writers.
+- Today's date.
+- What's written to opened.txt and bought.csv, and that no mark or tick is lost, even after a crash
+  or if you both save at once.
 - That a list isn't changed through a link between it and opened.txt or bought.csv.
 - All that's shown or printed. On generated lists, an independent model is compared with the plan,
   with the printed plan, the shopping page and the Next page's "Pass along" word for word, and with
