@@ -2,7 +2,7 @@
 import sockets { FakeSignals }
 import system { FakeEnv, FakeLog, FakeStdin, FakeStdout }
 import unix { FakeTerminal }
-import ./fixtures { disk_with, late_bags, three_bags, two_vests }
+import ./fixtures { disk_with, example, late_bags, three_bags, two_vests }
 import ./lists { Sources }
 
 with Env = FakeEnv { vars: Map(), arguments: ["baby", "--today", "2027-02-20"] },
@@ -214,4 +214,35 @@ test "a mistake in bought.csv stops the program" {
   Fs.files = disk_with(Sources { ..two_vests(), bought }).files
   expect main() == 1 and Stdout.out.is_empty()
   expect Log.lines == ["nextbox: bought.csv, line 2: {message}"]
+}
+
+// Prints the plan for the example with one more row in sizes.csv, and returns the exit code.
+fn print_with_size(row: Str) -> u8 {
+  Fs.files = disk_with(Sources { ..example(), sizes: example().sizes + row }).files
+  Env.arguments = ["baby", "--today", "2027-01-07", "--print"]
+  main()
+}
+
+test "a size above 62 cm with a blank from is refused, though no garment has it" {
+  expect print_with_size("Nordvik,92,,{each("92", "62.01", "24.5 in")}") == 1
+  expect Stdout.out.is_empty()
+  expect Log.lines == [
+    `nextbox: sizes.csv, line 20: "from" can be blank only up to 62 cm,`
+      + " so give the shortest length that this size fits",
+  ]
+}
+
+test "a first size may have a blank from, and any size a from of 0" {
+  (row, line) = each(
+    ("Nordvik,first,,62", "Nordvik first (up to 62 cm), for 17 days"),
+    ("Nordvik,first,,24 in", "Nordvik first (up to 61 cm), for 17 days"),
+    ("Nordvik,92,0,92", "Nordvik 92 (up to 92 cm), for 17 days"),
+  )
+  expect print_with_size(row) == 0
+  expect Stdout.out.words().list().join(" ").contains("To buy now 3 × trousers, {line}")
+}
+
+test "a large size with both its ends changes nothing for a small baby" {
+  expect print_with_size("Nordvik,92,86,92") == 0
+  expect Stdout.out == report.text(fixtures.plan_on("2027-01-07", example()), Set()).bytes
 }

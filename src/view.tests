@@ -642,3 +642,11 @@ test "a whole bag's line is in sight, even if we had scrolled far down its rows"
   expect passed_along(render(edit session, edit app))
     .starts_with("Jo · the whole bag, unopened (1205 garments) Sam")
 }
+
+test "a reload refuses a large size with a blank from, and the last good plan stays" {
+  var app = load_example()
+  before = to_buy(app)
+  io.append_lines("baby/sizes.csv", "Nordvik,92,,92\n")
+  expect press(edit app, "sr").contains(`Not reloaded: sizes.csv, line 20: "from" can be blank`)
+  expect to_buy(app) == before
+}
