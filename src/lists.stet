@@ -105,6 +105,9 @@ pub fn parse(sources: Sources) -> Lists {
       and have_clear_units(growth_rows(sources.growth), "length")
   }
 
+  // Nor on a guess at how short a baby a size fits, unless it's a first size.
+  claim if succeeds { are_as_typed(result.sizes, size_rows(sources.sizes)) }
+
   // No kind's garments go uncounted for being listed under its singular or its plural.
   claim if succeeds {
     have_no_plural_pair(result.wants.map(want => want.kind) + result.garments.map(one => one.kind))
@@ -150,6 +153,25 @@ spec fn have_clear_units(rows: [Row], column: Str) -> Bool {
   every row in rows {
     not (row.optional(column) is some(cell) and length.is_ambiguous(cell))
   }
+}
+
+// Each row is a size, with the range that the row gives.
+spec fn are_as_typed(sizes: [ListedSize], rows: [Row]) -> Bool {
+  sizes.size == rows.size and every i, size in sizes { gives_range(rows[i], size.range) }
+}
+
+// Both ends are as they were typed, except that a size of at most 62 cm may leave out its first.
+spec fn gives_range(row: Row, range: Range) -> Bool {
+  has_length(row, "to", range.longest)
+    and if row.optional("from") is none {
+      range.shortest == 0 and range.longest <= 620_000
+    } else {
+      has_length(row, "from", range.shortest)
+    }
+}
+
+spec fn has_length(row: Row, column: Str, expected: Length) -> Bool {
+  row.optional(column) is some(cell) and (length.parse(cell) catch _ { return false }) == expected
 }
 
 // Each row is a garment, with the range that its own maker gives for its label.
@@ -205,20 +227,30 @@ fn parse_sizes(text: Str) -> Sizes {
     have_clear_units(size_rows(text), "from") and have_clear_units(size_rows(text), "to")
   }
 
+  claim if succeeds { are_as_typed(result.values(), size_rows(text)) }
+
+  rows = size_rows(text)
   var sizes: Sizes = Map()
-  for row in size_rows(text) {
+  for at, row in rows {
+    invariant are_as_typed(sizes.values(), rows[..at])
+
     (maker, label) = (row.required("maker"), row.required("label"))
     key = (names.key(maker), names.key(label))
     if sizes.has(key) { fail row.mistake("this maker and label are listed twice") }
-
-    // A first size is often given as "up to" some length.
-    shortest = if row.optional("from") is none { 0 } else { length_in(row, "from") }
-    longest = length_in(row, "to")
-    if shortest >= longest { fail row.mistake("\"from\" has to be less than \"to\"") }
-    sizes[key] = ListedSize { maker, label, range: Range { shortest, longest } }
+    sizes[key] = ListedSize { maker, label, range: range_in(row) }
   }
 
   sizes
+}
+
+fn range_in(row: Row) -> Range {
+  claim if succeeds { gives_range(row, result) }
+
+  is_up_to = row.optional("from") is none
+  shortest = if is_up_to { 0 } else { length_in(row, "from") }
+  longest = length_in(row, "to")
+  if shortest >= longest { fail row.mistake("\"from\" has to be less than \"to\"") }
+  Range { shortest, longest }
 }
 
 fn parse_estimate(rows: [Row]) -> Estimate {
