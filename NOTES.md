@@ -25,6 +25,7 @@
 11. A whole bag's line counts every garment in that bag, and none of them has a line of its own
     under "Pass along".
 12. The Next page, the bag's page and the printed plan agree on which bags go whole.
+13. No plan is ever made from a size with a blank `from` and a `to` above 62 cm.
 
 ## Other rules
 - A garment that suits any remaining day of a month counts for that month. There's a warning of the

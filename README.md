@@ -49,13 +49,16 @@ bought.csv, beside them.
 | File | Columns | Notes |
 |-|-|-|
 | garments.csv | bag, kind, count, maker, label, season, note | A blank count is 1. The note is optional. |
-| sizes.csv | maker, label, from, to | The body lengths that a label fits, both ends included. Leave `from` blank for "up to". |
+| sizes.csv | maker, label, from, to | The body lengths that a label fits, both ends included. For a first size that's "up to" 62 cm or less, you can leave `from` blank. |
 | growth.csv | date, length | Your estimate, starting at the birth or the due date. The baby is taken to grow evenly between rows. |
 | seasons.csv | season, from, to | The months of each season where you live, as in `winter,Dec,Feb`. |
 | wanted.csv | kind, count, season | How many of a kind you want in each month of that season. |
 
 Write a length as `62`, `62.5 cm` or `24 in`. A number with no unit is centimeters if it's 40 or
 more. One that's above 0 and below 40 could be inches, so it's refused until you add `in` or `cm`.
+
+A size that goes above 62 cm is refused until its `from` has the shortest length that it fits, even
+if its label just says "up to 92 cm". A `from` of 0 is accepted, and then the size fits a newborn.
 
 Write a date as `2027-03-25`. A garment's or a count's season is `any`, one from seasons.csv, or
 several, as in `spring+autumn`.

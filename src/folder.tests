@@ -168,7 +168,7 @@ fn Typing.row(self, names: Str) -> Text { names.split(',').map(name => @of(name)
 
 test "names that look the same are the same, in every file" (one: Typing, other: Typing) {
   run_as_written()
-  io.save("baby/sizes.csv", "{one.row("maker,label,from,to")}\n{one.row("Le Wren,3 m")},,99")
+  io.save("baby/sizes.csv", "{one.row("maker,label,from,to")}\n{one.row("Le Wren,3 m")},0,99")
   io.save("baby/seasons.csv", "{other.row("season,from,to")}\n{one.of("all year")},1,12")
   io.save("baby/wanted.csv", "kind,season,count\n{other.row("sun hat,all year")},3")
   garments = [one, other].map(typing => typing.row("Aunt Bea,sun hat,Le Wren,3 m,all year"))

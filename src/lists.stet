@@ -22,6 +22,9 @@ pub data Sources {
 
 const bought_columns: List<Str> = ["kind", "count", "maker", "label", "season"]
 
+// Only a first size may be given as "up to" some length. A larger one would seem to fit a newborn.
+const longest_first_size = 62 * length.centimeter
+
 pub data Lists {
   garments: List<Garment>,
   estimate: Estimate,
@@ -249,6 +252,13 @@ fn range_in(row: Row) -> Range {
   is_up_to = row.optional("from") is none
   shortest = if is_up_to { 0 } else { length_in(row, "from") }
   longest = length_in(row, "to")
+  if is_up_to and longest > longest_first_size {
+    fail row.mistake(
+      "\"from\" can be blank only up to {length.in_cm(longest_first_size)} cm,"
+        + " so give the shortest length that this size fits"
+    )
+  }
+
   if shortest >= longest { fail row.mistake("\"from\" has to be less than \"to\"") }
   Range { shortest, longest }
 }

@@ -114,7 +114,7 @@ fn read_at(place: Place, cell: Str) -> Length {
       parse(sources).garments[0].range.shortest
     }
     :range_end => {
-      sources.sizes = "maker;label;from;to\nWren;3m;;{cell}"
+      sources.sizes = "maker;label;from;to\nWren;3m;0;{cell}"
       parse(sources).garments[0].range.longest
     }
     :figure => {
@@ -149,6 +149,25 @@ test "wherever a length is typed, it has the unit that it's given, or is 40 cm o
 }
 
 test "that holds at the limits" { expect_no_guess(each(1, 3999, 4000)) }
+
+fn expect_blank_only_if_first(hundredths: Hundredths) {
+  (unit, exact) = each(("cm", hundredths * 100), ("in", hundredths * 254))
+  if exact > 2_500_000 { return }  // That's refused as no length at all.
+  said = complaint(:sizes, "Oak,big,,{hundredths / 100}.{(hundredths % 100).zero_pad(2)} {unit}")
+  if exact <= 620_000 {
+    expect said == "none"
+  } else {
+    expect said.starts_with("sizes.csv, line 7: ") and said.contains("the shortest length")
+  }
+}
+
+test "a blank from is accepted exactly up to 62 cm" (hundredths: Hundredths) {
+  expect_blank_only_if_first(hundredths)
+}
+
+test "that holds on both sides of 62 cm, in either unit" {
+  expect_blank_only_if_first(each(2440, 2441, 6200, 6201))
+}
 
 table Stem     | typed: Str   | seen: Str {
   cap          | "cap"        | "cap"

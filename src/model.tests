@@ -103,10 +103,13 @@ fn Family.measure(self, end: End) -> Measure {
   }
 }
 
-// If both ends are the same, the size is "up to" that length.
+// If both ends are the same, the size is "up to" that length. Above 62 cm, that takes a typed 0.
 fn Family.range(self, piece: Piece) -> (Measure, Measure) {
   (one, other) = (@measure(piece.ends.0), @measure(piece.ends.1))
-  if one.exact == other.exact { return (Measure { exact: 0, typed: "" }, one) }
+  if one.exact == other.exact {
+    return (Measure { exact: 0, typed: if one.exact > 620_000 { "0" } else { "" } }, one)
+  }
+
   if one.exact < other.exact { (one, other) } else { (other, one) }
 }
 

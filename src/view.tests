@@ -357,7 +357,7 @@ fn load_months(months: MonthCount, is_crowded: Bool) -> App {
   sources = lists.Sources {
     ..no_bags(),
     garments: "bag,kind,count,maker,label,season\n{rows}",
-    sizes: "maker,label,from,to\nWren,3m,,99",
+    sizes: "maker,label,from,to\nWren,3m,0,99",
     growth: "date,length\n2027-01-01,50\n{last},80",
   }
 
