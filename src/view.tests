@@ -560,6 +560,30 @@ test "if a tick can't be saved, the plan stays and the notice says why" {
   expect Fs.files == files and to_buy(app) == lines and app.row == 1
 }
 
+const ticked_notice = "\nAlready ticked. Choose the next line with ↑ or ↓."
+const trousers_row = "trousers,3,Petit Lune,3 months,any\n"
+
+test "a second x saves nothing, until a line is chosen" {
+  var app = load_example()
+  rompers = "{bought_headings}romper,3,Nordvik,74,summer\n"
+  screen = press(edit app, "s{down.repeat(6)}xxx")
+  expect io.read_text("baby/bought.csv") == rompers
+  expect screen.contains("· 3 × trousers") and screen.ends_with(ticked_notice)
+
+  _ = press(edit app, "{up}x")
+  expect io.read_text("baby/bought.csv") == rompers + trousers_row
+}
+
+test "a tick that wasn't saved can be tried again at once" {
+  var app = load_example()
+  io.append_lines("baby/wanted.csv", "bib,lots,any\n")
+  expect press(edit app, "sx").contains("Not saved: ") and not io.exists("baby/bought.csv")
+
+  io.save("baby/wanted.csv", example().wanted)
+  _ = press(edit app, "x")
+  expect io.read_text("baby/bought.csv") == bought_headings + trousers_row
+}
+
 // What the Next page has under "Pass along", as one line, since the panel wraps what's long.
 fn passed_along(screen: Str) -> Text {
   rows = screen.cut_text("Pass along").1 else panic("it isn't the Next page")
