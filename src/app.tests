@@ -120,3 +120,15 @@ test "on a failing disk, the notice never misleads about whether a tick was save
       or notice.ends_with("It may have got through, so press r before you try again.")
   }
 }
+
+test "on a failing disk, nothing is saved after a tick that's shown as saved" {
+  var app = App { ..App.load(baby_folder()), page: :shopping }
+  simulate(() => app.tick())
+
+  // That includes a tick whose reload failed, which leaves its own line selected.
+  if app.notice is some(notice) and notice.starts_with("Bought ") {
+    files = copy Fs.files
+    app.tick()
+    expect Fs.files == files
+  }
+}

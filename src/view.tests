@@ -584,6 +584,79 @@ test "a tick that wasn't saved can be tried again at once" {
   expect io.read_text("baby/bought.csv") == bought_headings + trousers_row
 }
 
+// What may come between two presses of x, and whether x works again after it.
+table Between     | typed: Str                 | frees_x: Bool {
+  nothing         | ""                         | false
+  stray_letter    | "z"                        | false
+  capital_x       | "X"                        | false
+  alt_s           | "\x1bs"                    | false
+  paste           | "\x1b[200~s\x1b[201~"      | false
+  click_on_title  | "\x1b[<0;9;1M\x1b[<0;9;1m" | false
+  click_on_border | "\x1b[<0;9;3M\x1b[<0;9;3m" | false
+  click_on_line   | "\x1b[<0;9;5M\x1b[<0;9;5m" | true
+  up_arrow        | up                         | true
+  down_arrow      | down                       | true
+  left_arrow      | left                       | true
+  right_arrow     | right                      | true
+  home            | "\x1b[H"                   | true
+  end             | "\x1b[F"                   | true
+  page_up         | "\x1b[5~"                  | true
+  page_down       | "\x1b[6~"                  | true
+  same_page       | "s"                        | true
+  other_page      | "ms"                       | true
+  mark            | "o"                        | true
+  reload          | "r"                        | true
+}
+
+// One press of x. If `is_refused`, wanted.csv has a mistake just then.
+data Attempt { after: Between, is_refused: Bool = false }
+
+fn expect_only_chosen_lines_saved(attempts: [Attempt]) {
+  var app = App { ..load_example(), page: :shopping }, session = ui.Session.new((80, 24))
+  var chosen = List<Text>(), is_free = true
+  for attempt in attempts {
+    session.send_keys(attempt.after.typed)
+    before = render(edit session, edit app)
+    if attempt.after.frees_x { is_free = true }
+    expect not (is_free and before.ends_with(ticked_notice))
+
+    selected = copy to_buy(app)[app.row]
+    if attempt.is_refused { io.append_lines("baby/wanted.csv", "bib,lots,any\n") }
+    session.send_keys("x")
+    screen = render(edit session, edit app)
+    io.save("baby/wanted.csv", example().wanted)
+
+    is_saved = is_free and not attempt.is_refused
+    if is_saved { chosen.push(selected.cut_text(" (").0) }
+    bought =
+      app.folder.read_plan().items.map(item => item.garment).filter(one => one.bag == "Bought")
+    expect bought.map(one => "{one.count} × {one.kind}, {one.maker} {one.label}") == chosen
+    expect screen.contains("\nBought ") == is_saved
+    expect screen.ends_with(ticked_notice) == not is_free
+    if is_saved { is_free = false }
+  }
+}
+
+test "whatever is pressed, x saves the selected line, and just once for each choice" (
+  attempts: [Attempt; 4],
+) {
+  run_as_written()
+  expect_only_chosen_lines_saved(attempts)
+}
+
+test "that holds of each thing that can follow a tick" {
+  expect_only_chosen_lines_saved([
+    Attempt { after: :nothing },
+    Attempt { after: each(Between.all) },
+  ])
+}
+
+test "the wheel chooses a line too" {
+  var app = load_example()
+  expect press(edit app, "s{down.repeat(6)}x\x1b[<65;9;5Mxx").ends_with(ticked_notice)
+  expect io.read_text("baby/bought.csv").lines().size == 3
+}
+
 // What the Next page has under "Pass along", as one line, since the panel wraps what's long.
 fn passed_along(screen: Str) -> Text {
   rows = screen.cut_text("Pass along").1 else panic("it isn't the Next page")
