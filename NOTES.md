@@ -26,6 +26,8 @@
     under "Pass along".
 12. The Next page, the bag's page and the printed plan agree on which bags go whole.
 13. No plan is ever made from a size with a blank `from` and a `to` above 62 cm.
+14. However many times `x` is pressed in a row, at most one tick is shown as saved, and nothing is
+    saved after it.
 
 ## Other rules
 - A garment that suits any remaining day of a month counts for that month. There's a warning of the
@@ -52,6 +54,9 @@
   typed there, joined by `+`.
 - A tick saves the line as it's shown, even if the lists have changed since. Nothing is saved if a
   reload would be refused, with or without the new row.
+- After a saved tick, even one whose reload is refused, `x` works again after any other key in
+  README.md's table, Home, End, Page Up or Page Down, a click on any line, or a turn of the wheel
+  that moves the selection. A key that the program doesn't use only clears the notice.
 - If we both tick the same line, it counts twice, until one row is deleted.
 - If the disk fails in the last moment of a tick, its row may be in bought.csv. It's left there, and
   the notice says that it may have got through, and to press `r` first.

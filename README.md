@@ -99,6 +99,9 @@ would leave you short. Sizes come only from sizes.csv, so where none fits, a lin
 To undo or correct a tick, edit that file and press `r`. It's read as garments.csv is, and what's in
 it counts like any other garment. It's all in a bag called "Bought", which is always opened.
 
+Once a tick is saved, `x` saves nothing more until you choose a line or press another of the
+program's keys, so holding it down ticks just one line. To tick the top line next, press ↑ first.
+
 ## What's proved, and what's tested
 
 The proofs are about the answers that the program works out. That the screen and the printed plan

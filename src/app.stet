@@ -15,6 +15,8 @@ pub table Page | key: Char | title: Str {
   shopping     | 's'       | "Shopping"
 }
 
+const already_ticked = "Already ticked. Choose the next line with ↑ or ↓."
+
 pub data App {
   folder: Folder,
   plan: Frozen<Plan>,  // shared, since the App is copied for each key
@@ -23,8 +25,9 @@ pub data App {
   month: Size = 0,
   kind: Size = 0,
   bag: Size = 0,
-  row: Size = 0,         // the selected garment or line on this page
-  notice: Text? = none,  // shown until the next key
+  row: Size = 0,                  // the selected garment or line on this page
+  notice: Text? = none,           // shown until the next key
+  has_just_ticked: Bool = false,  // so the selected line isn't one that the parents chose
   prints_on_exit: Bool = false,
 }
 
@@ -62,6 +65,12 @@ pub fn App.toggle_opened(edit self) {
   if is_opened { _ = @opened.add(name) } else { _ = @opened.swap_remove(name) }
 }
 
+// Selects a line of the shopping list, which can then be ticked.
+pub fn App.choose_line(edit self, row: Size) {
+  (@row, @has_just_ticked) = (row, false)
+  if @notice == already_ticked { @notice = none }
+}
+
 // Saves the selected line of the shopping list as bought, and reloads.
 pub fn App.tick(edit self) {
   claim Folder.tick.calls.size <= 1
@@ -73,6 +82,15 @@ pub fn App.tick(edit self) {
 
   // The plan stays as it is unless the tick has been saved.
   claim before App.reload(_) { Folder.tick returned _ }
+
+  // Of ticks in a row, none follows one that was saved. One that wasn't can be tried again.
+  claim if old @has_just_ticked { Folder.tick never called }
+  claim @has_just_ticked == (old @has_just_ticked or Folder.tick returned _)
+
+  if @has_just_ticked {
+    @notice = already_ticked
+    return
+  }
 
   line = @plan.shopping.get(@row) else return
   purchase = line.purchase else {
@@ -96,6 +114,7 @@ pub fn App.tick(edit self) {
 
   bought = "Bought {words.purchase(line.kind, purchase)}."
   @reload()
+  @has_just_ticked = true
   @notice = @notice.map(outcome => "{bought} {outcome}")
 }
 

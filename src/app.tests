@@ -87,8 +87,8 @@ test "once every line is ticked, in any order, only days that no size fits are s
   loop {
     lines = app.plan.shopping.filter(line => line.purchase is not none)
     if lines.is_empty() { break }
-    app.row =
-      app.plan.shopping.find(lines[choices[ticks % 4] % lines.size]) else panic("it's there")
+    line = lines[choices[ticks % 4] % lines.size]
+    app.choose_line(app.plan.shopping.find(line) else panic("it's there"))
     app.tick()
     expect app.notice is some(notice) and notice.starts_with("Bought ")
     ticks += 1

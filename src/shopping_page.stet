@@ -15,8 +15,10 @@ pub fn show(edit app: App) {
       return ui.text(report.nothing_needed(plan), style: styles.muted)
     }
 
-    app.row = ui.list("shopping", lines.size, app.row, position => {
+    var clicked: Size? = none
+    selected = ui.list("shopping", lines.size, app.row, position => {
       line = lines[position]
+      if ui.is_clicked() { clicked = position }
       if position == 0 or lines[position - 1].date != line.date {
         ui.label(words.starting(line.date, plan.today), style: styles.heading)
       }
@@ -26,6 +28,9 @@ pub fn show(edit app: App) {
         ui.text(words.shopping_line(line), width: :fill)
       })
     })
+
+    // A click chooses a line even if it's already selected.
+    if clicked is not none or selected != app.row { app.choose_line(clicked else selected) }
   })
 
   // The selected line's heading may have scrolled out of sight.

@@ -1,6 +1,6 @@
 // What the screen shows, and what each key does.
 import extra/term_ui as ui
-import extra/tui { Run }
+import extra/tui { Key, Run }
 import ./app { App, Page }
 import ./browse
 import ./length
@@ -11,8 +11,9 @@ import ./styles
 import ./words
 
 pub fn show(edit app: App) {
-  ui.intercept_keys(_ => {
+  ui.intercept_keys(event => {
     app.notice = none
+    if event is :key(key, :plain) and allows_another_tick(key) { app.has_just_ticked = false }
     false
   })
 
@@ -32,6 +33,15 @@ pub fn show(edit app: App) {
   }
 
   footer(edit app)
+}
+
+// Each of the program's keys does but x, even where it has nothing else to do. A stray key doesn't.
+fn allows_another_tick(key: Key) -> Bool {
+  match key {
+    :char(letter) => letter is 'o' | 'r' | 'p' | 'q' or Page.all.any(page => page.key == letter)
+    :up | :down | :left | :right | :home | :end | :page_up | :page_down => true
+    else => false
+  }
 }
 
 fn page_tabs(edit app: App) {

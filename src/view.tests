@@ -474,7 +474,7 @@ test "x saves the selected line as bought, and the plan counts it" {
     .all(entry => entry.heading != "Jul 2027" and entry.heading != "Aug 2027")
   expect press(edit app, "b{right.repeat(9)}").contains("✓ Bought\n")
 
-  expect press(edit app, "s{"x".repeat(8)}").contains("│ Nothing, up to 29 Feb 2028. │")
+  expect press(edit app, "s" + "{up}x".repeat(8)).contains("│ Nothing, up to 29 Feb 2028. │")
   printed = report.text(app.plan, app.opened)
   for title in ["Still needed", "To buy"] {
     expect printed.contains("{title}\n  Nothing, up to 29 Feb 2028.\n")
