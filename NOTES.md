@@ -28,6 +28,7 @@
 13. No plan is ever made from a size with a blank `from` and a `to` above 62 cm.
 14. However many times `x` is pressed in a row, at most one tick is shown as saved, and nothing is
     saved after it.
+15. A month's page never shows part of a number as if it were a count or a shortage.
 
 ## Other rules
 - A garment that suits any remaining day of a month counts for that month. There's a warning of the
@@ -90,7 +91,9 @@
 - A bag shows as opened only once that's saved. A line in opened.txt for an unknown bag is kept.
 - Neither opened.txt nor bought.csv is written while it's one file with a list or with the other,
   through a link. A file that's a link to somewhere outside the folder can't be read.
-- A month's page has the worst shortages first, and ends in … if some kinds don't fit. It has room
-  for 14 at 80 by 24.
+- A month's page has the worst shortages first, and shows each kind whole. The first that doesn't fit
+  is left out with all those after it, and the panel ends in …. At 80 by 24 there's room for 14 that
+  take a line each. If even the worst doesn't fit its column, it gets the panel to itself, and is cut
+  only if it overfills that.
 - The shopping page wraps its lines, and gives the selected one's date under them.
 - Under the table, the selected garment's bag and note are given in full, up to three lines.

@@ -57,11 +57,19 @@ fn rows(plan: Plan, items: [Item], first_month: Size, month_width: Size, selecte
   ui.table_list("garments", columns, items.size, selected, (row, column) => {
     item = items[row]
     match column {
-      0 => ui.label(words.description(item.garment))
+      0 => description(item.garment)
       1 => ui.label(item.garment.bag)
       2 => timeline(item.garment, months, month_width)
       else => ui.label(words.verdict(item.advice, plan.today), style: advice_style(item.advice))
     }
+  })
+}
+
+// A narrow column may cut the words short, but not the count.
+fn description(one: Garment) {
+  ui.with_size(height: :fixed(1), (columns, _) => {
+    has_room = columns >= "{one.count} …".char_count()
+    ui.label(if has_room { words.description(one) } else { "…" })
   })
 }
 
