@@ -22,7 +22,9 @@ fn Panel.of(screen: [Text]) -> Panel {
   top = screen.find_where(line => line.starts_with("╭")) else panic("there's no panel")
   bottom = screen.find_where(line => line.starts_with("╰")) else panic("it has no end")
   lines = screen[top + 1..bottom].map(line => "{line.trim_prefix("│").trim_suffix("│")}")
-  Panel { lines, has_more: screen[bottom].contains("…") }
+
+  // One in place of the corner is the screen's own, when there's no room for the garments.
+  Panel { lines, has_more: screen[bottom].trim_suffix("…").contains("…") }
 }
 
 // The text of each column, read downward. Columns are at least two spaces apart.
