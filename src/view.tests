@@ -747,3 +747,35 @@ test "a reload refuses a large size with a blank from, and the last good plan st
   expect press(edit app, "sr").contains(`Not reloaded: sizes.csv, line 20: "from" can be blank`)
   expect to_buy(app) == before
 }
+
+test "a kind with a Turkish capital is the same kind" {
+  (have, wanted) = each(("içlik", "İçlik"), ("zıbın", "ZIBIN"))
+  var sources = example()
+  sources.garments += "Priya,{have},3,Little Wren,0-3 months,any,"
+  sources.wanted += "{wanted},3,any"
+  plan = load(sources, "2027-02-01").plan
+  expect report.still_needed(plan).entries[0].lines.filter(line => not line.starts_with("("))
+    == ["1 × cardigan"]
+  expect plan.shopping.filter(line => line.date == plan.today).map(line => line.kind)
+    == ["cardigan"]
+  expect plan.kinds.has(wanted) and not plan.kinds.has(have)
+}
+
+test "so is a bag, but other accents still count" {
+  var sources = example()
+  sources.garments += """
+    İpek,bodysuit,2,Petit Lune,1 month,any,
+    ipek,bodysuit,3,Little Wren,0-3 months,any,
+    Zoë,bodysuit,1,Nordvik,80,any,
+    Zoe,bodysuit,1,Nordvik,80,any,
+    """
+  var app = load(sources, "2027-02-01")
+  expect app.plan.bags[8..].map(bag => bag.name) == ["İpek", "Zoë", "Zoe"]
+  expect report.pass_along(app.plan, app.opened).entries.last() is some(entry)
+    and entry.heading == "İpek"
+    and entry.lines == ["2 × bodysuit (Petit Lune 1 month): outgrown"]
+
+  io.save("baby/opened.txt", "IPEK\n")
+  app.reload()
+  expect app.opened.keys() == ["İpek"]
+}
