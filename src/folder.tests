@@ -182,6 +182,37 @@ test "names that look the same are the same, in every file" (one: Typing, other:
   expect io.read_text("baby/opened.txt") == "Gran\n"
 }
 
+table LetterI  | typed: Str {
+  small        | "i"
+  capital      | "I"
+  dotless      | "ı"
+  dotted       | "İ"
+  dotted_apart | "I\u{307}"
+  dotted_lower | "i\u{307}"  // what a program that isn't Turkish makes of İ
+}
+
+fn LetterI.spell(self, text: Str) -> Text { text.replace("i", @typed) }
+
+test "İ, I, ı and i are one letter, in every name of every file" {
+  run_as_written()
+  (one, other) = (each(LetterI.all), each(LetterI.all))
+  io.save("baby/sizes.csv", one.spell("maker,label,from,to\nMini,iki,0,99"))
+  io.save("baby/seasons.csv", one.spell("season,from,to\nkiş,Jan,April"))
+  io.save("baby/wanted.csv", one.spell("kind,count,season\niçlik,4,kiş"))
+  garments = [one, other].map(letter => letter.spell("ipek,içlik,1,Mini,iki,kiş"))
+  io.save("baby/garments.csv", "bag,kind,count,maker,label,season\n{garments.join("\n")}")
+  io.save("baby/bought.csv", other.spell("kind,count,maker,label,season\niçlik,1,Mini,iki,kiş"))
+  io.save("baby/opened.txt", other.spell("Gran\nipek\n"))
+
+  plan = baby_folder().read_plan()
+  bag = one.spell("ipek")
+  expect plan.bags.map(listed => listed.name) == [bag, "Bought"]
+  expect plan.kinds == [one.spell("içlik")] and plan.months[0].supplies[0].shortage == 1
+  expect baby_folder().read_opened(plan).has(bag)
+  baby_folder().mark(bag, false)
+  expect io.read_text("baby/opened.txt") == "Gran\n"
+}
+
 fn tick(count: Count) {
   size = ListedSize { maker: "Wren", label: "3m", range: bodysuit(56, 62).range }
   baby_folder().tick("coat", Purchase { date: date("2027-03-02"), size, count }, "winter")

@@ -279,3 +279,12 @@ test "bought.csv is read just after garments.csv" {
   sources.garments += "\nCy,hat"
   expect parse(sources) fails Mistake { file: "garments.csv", .. }
 }
+
+test "a mistake names the seasons with the letters that they were typed with" {
+  var sources = three_bags()
+  sources.seasons += "\nKış,12,2"
+  sources.wanted += "\nhat,1,yaz"
+  expect parse(sources) fails Mistake { message, .. } and message.ends_with("summer, kış")
+  expect complaint(:seasons, "KIŞ,12,2\nkış,1,2")
+    == `seasons.csv, line 6: there's already a season called "kış"`
+}

@@ -33,3 +33,18 @@ test "an emoji keeps its joiner, but a name of nothing else is blank" {
 }
 
 test "a name matches itself as it's shown" (name: Text) { expect key(tidy(name)) == key(name) }
+
+test "every letter matches its own capital and small letter" {
+  for code in 0..0x2_0000 {
+    letter = "{Char.of(u32(code)) else continue}"
+    for cased in [unicode.upper(letter), unicode.lower(letter)] {
+      if cased != letter { expect key(cased) == key(letter) }
+    }
+  }
+}
+
+test "any other accent on an i still counts, whichever i it's on" {
+  accented = each("i", "I", "ı", "İ") + each("\u{301}", "\u{302}", "\u{328}")
+  expect key(accented) != key("i") and ["í", "î", "į"].count(one => key(one) == key(accented)) == 1
+  expect key("iż") != key("iz")
+}
