@@ -68,7 +68,8 @@
 - A kind with no row in wanted.csv for a month is wanted 0 times. Two rows for one kind can't share
   a month.
 - Names match whatever their case, their kind or number of spaces, or characters that can't be seen,
-  in opened.txt too. A bag or a kind keeps its first spelling.
+  in opened.txt too. İ, I, ı and i are one letter, and other accents count. A bag or a kind keeps
+  its first spelling.
 - Of two kinds that differ by a last "s" or "es", the later one's first row is blamed, going through
   wanted.csv, garments.csv and then bought.csv.
 - A length is at most 250 cm, with at most two decimals, and a comma in it is a decimal mark. A

@@ -36,7 +36,9 @@ pub data Lists {
 type Sizes = Map<(Text, Text), ListedSize>
 
 // By name key.
-type Seasons = Map<Text, Season>
+type Seasons = Map<Text, NamedSeason>
+
+data NamedSeason { name: Text, season: Season }
 
 // Makes "Ann" and "ann" one name, spelled as it first was.
 type Spellings { by_key: Map<Text, Text> = Map() }
@@ -287,10 +289,11 @@ fn parse_estimate(rows: [Row]) -> Estimate {
 
 fn parse_seasons(text: Str) -> Seasons {
   var seasons: Seasons = Map()
-  seasons["any"] = season.all_year
+  seasons["any"] = NamedSeason { name: "any", season: season.all_year }
   for row in sheet.rows("seasons.csv", text, ["season", "from", "to"]) {
-    name = names.key(row.required("season"))
-    if seasons.has(name) {
+    typed = row.required("season")
+    (key, name) = (names.key(typed), names.in_lower_case(typed))
+    if seasons.has(key) {
       fail row.mistake("there's already a season called \"{name}\"")
     }
 
@@ -298,7 +301,8 @@ fn parse_seasons(text: Str) -> Seasons {
       fail row.mistake("a season's name can't have a +, which joins seasons")
     }
 
-    seasons[name] = season.between(month_in(row, "from"), month_in(row, "to"))
+    months = season.between(month_in(row, "from"), month_in(row, "to"))
+    seasons[key] = NamedSeason { name, season: months }
   }
 
   seasons
@@ -352,9 +356,9 @@ fn date_in(row: Row) -> Date {
 
 fn month_in(row: Row, column: Str) -> time.Month {
   cell = row.required(column)
+  typed = names.key(cell)
   for month in 1..=12 {
     name = time.month_names[month - 1].lower_ascii()
-    typed = cell.lower_ascii()
     if cell.to_int() == month or (typed.size >= 3 and name.starts_with(typed)) { return month }
   }
 
@@ -366,10 +370,12 @@ fn season_in(row: Row, seasons: Seasons) -> Season {
   cell = row.required("season")
   var joined = Season { months: [] }
   for name in cell.split('+') {
-    named = seasons.get(names.key(name)) else fail row.mistake(
-      "\"{name.trim()}\" isn't one of the seasons: {seasons.keys().join(", ")}"
-    )
-    joined = joined.union(named)
+    named = seasons.get(names.key(name)) else {
+      listed = seasons.map((_, one) => copy one.name).join(", ")
+      fail row.mistake("\"{name.trim()}\" isn't one of the seasons: {listed}")
+    }
+
+    joined = joined.union(named.season)
   }
 
   joined

@@ -2,6 +2,8 @@
 import printf
 import unicode { is_default_ignorable }
 
+const dot_above = "\u{307}"
+
 // Puts text on one line, with single spaces, and makes it safe to send to a terminal.
 pub fn tidy(text: Str) -> Text {
   words = unicode.words(text).map(word => as_seen(word)).filter(word => not word.is_empty())
@@ -13,8 +15,19 @@ fn as_seen(word: Str) -> Text {
   unicode.graphemes(word).list().filter(part => not part.chars.all(is_default_ignorable)).join("")
 }
 
-// Names have the same key if they differ only in case, in spacing or in what can't be seen.
+// Names have the same key if they differ only in case, in spacing or in what can't be seen. Turkish
+// pairs İ with i and I with ı, where other languages pair I with i, so all four are one letter.
 pub fn key(name: Str) -> Text {
+  lower = in_lower_case(name)
+  if lower.is_ascii() { return lower }
+  apart = unicode.nfd(lower).replace("ı", "i")
+  unicode.graphemes(apart)
+    .map(letter => if letter.starts_with("i") { letter.replace(dot_above, "") } else { letter })
+    .join("")
+}
+
+// Unlike a key, this is still spelled rightly, so it can be shown.
+pub fn in_lower_case(name: Str) -> Text {
   var seen = ""
   for char in tidy(name).chars {
     if not is_default_ignorable(char) { seen.push_char(char) }
