@@ -779,3 +779,17 @@ test "so is a bag, but other accents still count" {
   app.reload()
   expect app.opened.keys() == ["İpek"]
 }
+
+test "o and x save nothing through a link to the other's file, though it isn't there yet" {
+  (name, target) = each(("opened.txt", "bought.csv"), ("bought.csv", "opened.txt"))
+  var app = load_example()
+  file_details.make_symlink_below(io.Folder.open_to_edit("baby"), name, target)
+  files = copy Fs.files
+  for keys in ["bo", "sx"] {
+    screen = press(edit app, keys)
+    expect screen.contains("\nNot saved: ") and screen.ends_with("so remove the link")
+  }
+
+  expect app.opened.is_empty() and Fs.files == files and not io.exists("baby/{target}")
+  expect App.load(app.folder).opened.is_empty()
+}
