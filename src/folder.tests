@@ -267,6 +267,52 @@ test "a tick changes no list, nor opened.txt, however it's linked with bought.cs
   expect io.read_text("baby/{list}") == before
 }
 
+type Route = direct | dotted | chain | by_subfolder | by_linked_folder | both_to_a_third | circle
+
+test "however opened.txt and bought.csv are linked, and whether or not there's a file, none is saved" {
+  (one, other) = each(("opened.txt", "bought.csv"), ("bought.csv", "opened.txt"))
+  route = each(Route.all)
+  links: List<(Text, Text)> = match route {
+    :direct => [(one, other)]
+    :dotted => [(one, "./{other}")]
+    :chain => [(one, "a"), ("a", "b"), ("b", other)]
+    :by_subfolder => [(one, "old/a"), ("old/a", "../{other}")]
+    :by_linked_folder => [("here", "."), (one, "here/{other}")]
+    :both_to_a_third => [(one, "old/a"), (other, "old/a")]
+    :circle => [(one, other), (other, one)]
+  }
+
+  io.make_folders("baby/old")
+  for (name, to) in links { link(name, to) }
+  if route != :circle and each(false, true) {
+    io.save("baby/{other}", "kind,count,maker,label,season\n")
+  }
+
+  before = copy Fs.files
+  expect baby_folder().mark("Ann", each(true, false)) fails Mistake { message, .. }
+    and message.ends_with("so remove the link")
+  expect tick(1) fails Mistake { message, .. } and message.ends_with("so remove the link")
+  expect Fs.files == before
+}
+
+test "a mark doesn't make a list that has gone missing, through a link" {
+  list = each(Fs.files.keys()).trim_prefix("baby/")
+  io.remove("baby/{list}")
+  if each(true, false) { link("opened.txt", to: list) } else { link(list, to: "opened.txt") }
+  before = copy Fs.files
+  expect baby_folder().mark("Ann", true) fails Mistake { file: "opened.txt", .. }
+  expect Fs.files == before
+}
+
+test "each may be a link to a file of its own, which needn't be there yet" {
+  io.make_folders("baby/old")
+  link("opened.txt", to: "old/bought.csv")
+  link("bought.csv", to: "ours.csv")
+  baby_folder().mark("Ann", true)
+  tick(2)
+  expect opened() == ["Ann"] and ticked() == [2]
+}
+
 test "ticks that are made at the same time are all kept" {
   run_as_written()
   _ = tasks.map([1, 2, 3], count => tick(count))
