@@ -91,7 +91,9 @@
 - Today is the local date when the lists were last loaded.
 - A bag shows as opened only once that's saved. A line in opened.txt for an unknown bag is kept.
 - Neither opened.txt nor bought.csv is written while it's one file with a list or with the other,
-  through a link. A file that's a link to somewhere outside the folder can't be read.
+  through a link, whether or not that file is there yet, or while any of them is a link that can't
+  be followed. The notice says to remove the link. A file that's a link to somewhere outside the
+  folder can't be read.
 - A month's page has the worst shortages first, and shows each kind whole. The first that doesn't fit
   is left out with all those after it, and the panel ends in …. At 80 by 24 there's room for 14 that
   take a line each. If even the worst doesn't fit its column, it gets the panel to itself, and is cut

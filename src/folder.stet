@@ -1,4 +1,5 @@
 // The folder that holds the parents' lists, and the records of what they've opened and bought.
+import file_details
 import io
 import system
 import time { Date }
@@ -99,11 +100,43 @@ pub fn Folder.tick(self, kind: Str, purchase: Purchase, season_name: Str) {
 
 // A write follows links, and the limits only see the name that it starts from.
 fn Folder.refuse_links(self, file: Str) {
+  end = @end_of_links(file)
   for other in all_files {
-    if other != file and io.is_same_file("{@path}/{file}", "{@path}/{other}") {
+    if other == file { continue }
+    if @end_of_links(other) == end or io.is_same_file("{@path}/{file}", "{@path}/{other}") {
       fail Mistake { file, message: "it's linked with {other}, so remove the link" }
     }
   }
+}
+
+// If `file` is a link to nothing, this is the name in the folder that a save to it would make.
+// Otherwise it's `file` itself.
+fn Folder.end_of_links(self, file: Str) -> Text {
+  var name: Text = file
+  loop {
+    target = @missing_target(name) catch io.Error { reason: :invalid | :denied, .. } {
+      // The links go round in a circle, or out of the folder.
+      fail Mistake { file, message: "it's a link that can't be followed, so remove the link" }
+    }
+
+    name = target else return name
+  }
+}
+
+// Follows one link, if there's no file at its end. Both names are relative to the folder.
+fn Folder.missing_target(self, name: Str) -> Text? {
+  path = try @path.inside(name)
+  if io.stat_no_follow(path)?.kind != :link or io.stat(path) is not none { return none }
+  target = system.decode_file_name(file_details.link_target(path))
+  relative = if target.starts_with("/") {
+    "{target.trim_prefix("{io.real_path(@path)}/")}"
+  } else if name.cut_last('/') is (subfolder, some(_)) {
+    "{subfolder}/{target}"
+  } else {
+    target
+  }
+
+  file_details.resolve_inside_text(@path, relative, :keep_link)
 }
 
 fn Folder.opened_file(self) -> Path { "{@path}/opened.txt" }

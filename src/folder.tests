@@ -285,7 +285,8 @@ test "however opened.txt and bought.csv are linked, and whether or not there's a
   io.make_folders("baby/old")
   for (name, to) in links { link(name, to) }
   if route != :circle and each(false, true) {
-    io.save("baby/{other}", "kind,count,maker,label,season\n")
+    end = if route is :both_to_a_third { "old/a" } else { other }
+    io.Folder.open_to_edit("baby").save(end, "kind,count,maker,label,season\n")
   }
 
   before = copy Fs.files

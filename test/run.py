@@ -22,7 +22,7 @@ def wait_for(terminal, text):
         seen += os.read(terminal, 65536)
 
 
-def play(steps):
+def play(steps, once_started=lambda: None):
     """Each step is the keys to type, and the text that they should bring up."""
     terminal, theirs = pty.openpty()
     fcntl.ioctl(terminal, termios.TIOCSWINSZ, struct.pack("HHHH", 24, 80, 0, 0))
@@ -30,9 +30,11 @@ def play(steps):
     env = {**os.environ, "TERM": "xterm"}
     child = subprocess.Popen(COMMAND, stdin=theirs, stdout=theirs, stderr=theirs, env=env)
     try:
-        for keys, text in steps:
+        for step, (keys, text) in enumerate(steps):
             os.write(terminal, keys.encode())
             wait_for(terminal, text)
+            if step == 0:
+                once_started()
         assert child.wait(20) == 0
     finally:
         child.kill()
@@ -64,3 +66,14 @@ assert len(pathlib.Path("baby/bought.csv").read_text().splitlines()) == 2 + 8
 assert sorted(os.listdir("baby")) == sorted(["opened.txt", "bought.csv", *(s.name for s in sheets)])
 for sheet in sheets:
     assert pathlib.Path("baby", sheet.name).read_bytes() == sheet.read_bytes(), sheet.name
+
+# Nothing is saved through a link to a file that isn't there, whether it's the other or outside.
+for name in ["opened.txt", "bought.csv"]:
+    os.remove(f"baby/{name}")
+for name, other in [("opened.txt", "bought.csv"), ("bought.csv", "opened.txt")]:
+    for target in [other, os.path.realpath(f"baby/{other}"), "../outside"]:
+        for keys in ["bo", "sx"]:
+            steps = [("", "Still needed"), (keys, "remove the link"), ("q", "")]
+            play(steps, once_started=lambda: os.symlink(target, f"baby/{name}"))
+            os.remove(f"baby/{name}")
+            assert len(os.listdir("baby")) == len(sheets) and not os.path.exists("outside")
