@@ -41,6 +41,9 @@ for 80 by 24 or more.
 A reload keeps the page and the chosen month, kind and bag, even if they've moved. One that's gone
 falls back to the first, and you're told so if it's the one on the page.
 
+`p` prints the plan as it was last loaded. Press `r` first if a list has changed since, or if the
+other parent may have ticked something off.
+
 ## The lists
 
 They're five CSV files in one folder, saved as UTF-8. The program writes only opened.txt and
@@ -67,6 +70,10 @@ Spell each kind one way. If one kind is another with "s" or "es" added, as with 
 "bodysuit", the lists are refused, whether the two are in one list or one in each. No other likeness
 is looked for, so "scarf" and "scarves" are two kinds, and so are "bodysuit" and "body suit". A
 wanted kind that no garment has is just short.
+
+Spell each bag's name one way too, apostrophes included. Capitals make no difference, but "Jo's bag"
+and "Jo’s bag" are two bags, and one could go whole while the other is needed. If you rename a bag,
+mark it as opened again, since opened.txt still has its old name.
 
 A garment counts for a month if it fits, in season, on any day that's left of it. If you'd still run
 low for part of that month, the plan adds a warning such as `(no warm hat on 26 Mar)`. The last month
@@ -130,10 +137,13 @@ Proved of the plan, taking your lists and your opened bags as they were read:
   uses only those sizes, and no fewer garments in them would do. This takes what you buy to suit
   every month in which its kind is wanted.
 
-Proved of reading the lists, once a file has been split into rows and the sizes have been read:
+Proved of reading the lists, once a file has been split into rows:
 
 - If the lists are accepted, each row of garments.csv and bought.csv is one garment, with the range
-  that's listed for its own maker and label, and no kind has two wanted counts for one month.
+  that's listed for its own maker and label, and no kind has two wanted counts for one month. That
+  each size is filed under its own row's maker and label is only tested.
+- Each row of sizes.csv is then one size, whose ends are the lengths that were read from that row.
+  None has a blank `from` and a `to` above 62 cm. That a first size is accepted is only tested.
 - They're never accepted while sizes.csv or growth.csv has a length with no unit that's above 0 and
   below 40, or while one kind is another with "s" or "es" added. That other lengths and kinds are
   accepted is only tested.
@@ -145,6 +155,8 @@ Proved of reloading, marking and ticking:
   whatever opened.txt says.
 - A tick makes at most one try at saving, with the selected line's kind, size and count. It reloads
   only if that worked.
+- Of ticks in a row, none tries to save after one has been saved, and one that isn't saved doesn't
+  hold up the next. Which keys and clicks let `x` work again is only tested.
 
 Only working out each day's length is proved never to crash.
 
@@ -168,9 +180,11 @@ Only tested:
 - Today's date.
 - What's written to opened.txt and bought.csv, and that no mark or tick is lost, even after a crash
   or if you both save at once.
-- That a list isn't changed through a link between it and opened.txt or bought.csv.
+- That nothing is saved through a link between opened.txt and bought.csv, or between either and a
+  list, whether or not the file is there yet.
 - All that's shown or printed. On generated lists, an independent model is compared with the plan,
   with the printed plan, the shopping page and the Next page's "Pass along" word for word, and with
   the counts, timelines and advice on the month, kind and bag pages. That's how the pages and the
   printed plan are tested to agree on which bags go whole. The `…` for later months is tested on
-  generated plans, at 80 to 200 columns. The rest of the screen is tested by examples.
+  generated plans, at 80 to 200 columns. That a month's page shows whole kinds and whole numbers is
+  tested on generated names, counts and screen sizes. The rest of the screen is tested by examples.
