@@ -15,6 +15,9 @@ const max_detail_rows = max_note_rows + 3
 // The details, the border, the headings, the legend and one garment.
 pub const min_rows = max_detail_rows + 5
 
+// From this width, there's room for any garment's count.
+const usual_screen = 80
+
 // From this width, each month of a timeline gets two columns.
 const wide_screen = 100
 
@@ -34,7 +37,7 @@ pub fn show(plan: Plan, items: [Item], first_month: Size, selected: Size) -> Siz
   var row = selected
   ui.with_size((columns, _) => ui.panel("Garments", height: :fill, padding: (1, 0), () => {
     if items.is_empty() { return ui.text("None.", style: styles.muted) }
-    row = rows(plan, items, first_month, if columns >= wide_screen { 2 } else { 1 }, selected)
+    row = rows(plan, items, first_month, columns, selected)
     legend()
   }))
 
@@ -42,7 +45,8 @@ pub fn show(plan: Plan, items: [Item], first_month: Size, selected: Size) -> Siz
   row
 }
 
-fn rows(plan: Plan, items: [Item], first_month: Size, month_width: Size, selected: Size) -> Size {
+fn rows(plan: Plan, items: [Item], first_month: Size, width: Size, selected: Size) -> Size {
+  month_width = if width >= wide_screen { 2 } else { 1 }
   months = plan.months[first_month..].first_items(timeline_months)
   initials = months
     .map(one => words.short_month(one.month.name().month).first_bytes(1).pad_end(month_width))
@@ -57,7 +61,8 @@ fn rows(plan: Plan, items: [Item], first_month: Size, month_width: Size, selecte
   ui.table_list("garments", columns, items.size, selected, (row, column) => {
     item = items[row]
     match column {
-      0 => description(item.garment)
+      0 if width < usual_screen => narrow_description(item.garment)
+      0 => ui.label(words.description(item.garment))
       1 => ui.label(item.garment.bag)
       2 => timeline(item.garment, months, month_width)
       else => ui.label(words.verdict(item.advice, plan.today), style: advice_style(item.advice))
@@ -65,8 +70,8 @@ fn rows(plan: Plan, items: [Item], first_month: Size, month_width: Size, selecte
   })
 }
 
-// A narrow column may cut the words short, but not the count.
-fn description(one: Garment) {
+// A narrow column may cut the words short, but not the count. Measuring it slows each frame.
+fn narrow_description(one: Garment) {
   ui.with_size(height: :fixed(1), (columns, _) => {
     has_room = columns >= "{one.count} …".char_count()
     ui.label(if has_room { words.description(one) } else { "…" })
