@@ -1,10 +1,7 @@
 # Notes
 
 ## Open questions
-- **Should a bag go whole if it has nothing to wear by the end of our estimate, but something to
-  keep for later?** Here it doesn't, since that would break rule 2. Its page still says "Nothing in
-  it to wear by" and the date, and what can go is listed row by row. The example's "Sam from work"
-  is such a bag.
+None.
 
 ## Rules that must always hold
 1. Whether a garment fits depends on its maker's length range, and never on the age on its label.
@@ -40,7 +37,8 @@
   short. Of two that are needed on the same day, the one listed first in garments.csv is next. A bag
   with nothing to wear is never next.
 - A bag goes whole when it's unopened and every garment in it is to be passed along. It keeps its
-  place among the bags under "Pass along".
+  place among the bags under "Pass along". A bag with anything to keep for later never goes whole.
+  If it has nothing to wear, its page says "Nothing in it to wear by" and the estimate's last date.
 - Garments count toward a month whether or not their bag has been opened.
 - A day is short of a kind when fewer garments suit it than are wanted in its month. For each kind,
   the shopping list goes through the days in order, and buys what's still missing in the size that
@@ -94,9 +92,9 @@
   through a link, whether or not that file is there yet, or while any of them is a link that can't
   be followed. The notice says to remove the link. A file that's a link to somewhere outside the
   folder can't be read.
-- A month's page has the worst shortages first, and shows each kind whole. The first that doesn't fit
-  is left out with all those after it, and the panel ends in …. At 80 by 24 there's room for 14 that
-  take a line each. If even the worst doesn't fit its column, it gets the panel to itself, and is cut
-  only if it overfills that.
+- A month's page has the worst shortages first, and shows each kind whole. The first that doesn't
+  fit is left out with all those after it, and the panel ends in …. At 80 by 24 there's room for 14
+  that take a line each. If even the worst doesn't fit its column, it gets the panel to itself, and
+  is cut only if it overfills that.
 - The shopping page wraps its lines, and gives the selected one's date under them.
 - Under the table, the selected garment's bag and note are given in full, up to three lines.
