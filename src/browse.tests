@@ -2,17 +2,15 @@
 import ./fixtures { baby_folder, disk_with, example, plan_on }
 import ./garment { Count }
 import ./lists { Sources }
-import ./view
+import ./screen { Screen }
 
 with Fs, Disk, FileInfo, FileControl = disk_with(example())
 
 // The lines of January's page.
 fn january(sources: Sources, columns: Int = 80, rows: Int = 24) -> List<Text> {
-  plan = Frozen.of(plan_on("2027-01-07", sources))
-  var app = App { folder: baby_folder(), plan, page: :months }
-  var session = ui.Session.new((columns, rows))
-  frame = session.render((edit provider) => with ui.View = edit provider { view.show(edit app) })
-  frame.text().lines().map(line => "{line}")
+  var screen = Screen(sources, size: (columns, rows))
+  screen.app.go_to(:months)
+  screen.frame().text().lines().map(line => "{line}")
 }
 
 // What's inside the page's first panel, and whether its lower border has a ….

@@ -129,4 +129,6 @@ pub fn disk_with(sources: Sources) -> FakeDisk {
   disk
 }
 
-pub fn baby_folder() -> Folder { Folder { path: "baby", fixed_date: date("2027-02-20") } }
+pub fn baby_folder(today: Str = "2027-02-20") -> Folder {
+  Folder { path: "baby", fixed_date: date(today) }
+}

@@ -1,44 +1,22 @@
-// A Session runs the view with no terminal.
 import file_details
 import io
 import ./fixtures {
   baby_folder, date, disk_with, example, late_bags, no_bags, plan_on, three_bags, two_vests,
 }
-import ./folder { Folder }
 import ./model { Family, Model, Row, month_of, written }
-import ./lists
+import ./lists { Sources }
 import ./report
-
-const up = "\x1b[A"
-const down = "\x1b[B"
-const right = "\x1b[C"
-const left = "\x1b[D"
+import ./screen { Screen, down, left, right, up }
 
 with Fs, Disk, FileInfo, FileControl = disk_with(three_bags())
 
-// Returns the text on the screen, with each run of spaces as one.
-fn render(edit session: ui.Session, edit app: App) -> Text {
-  frame = session.render((edit provider) => with ui.View = edit provider { show(edit app) })
-  frame.text().lines().map(line => line.words().list().join(" ")).join("\n")
-}
-
-fn press(edit app: App, keys: Str) -> Text {
-  var session = ui.Session.new((80, 24))
-  session.send_keys(keys)
-  render(edit session, edit app)
-}
-
-fn screen_after(keys: Str) -> Text {
-  var app = App.load(baby_folder())
-  press(edit app, keys)
-}
-
 test "the first screen has the three answers" {
-  screen = screen_after("")
-  expect screen.contains("20 Feb 2027, about 55 cm")
-  expect screen.contains("Ann, needed now, for 3 × bodysuit")
-  expect screen.contains("│ Feb 2027 ┃") and screen.contains("│ · 1 × bodysuit ┃")
-  expect screen.contains("1 × hat (Lune 3m): wrong season")
+  var screen = Screen(three_bags(), "2027-02-20")
+  shown = screen.text()
+  expect shown.contains("20 Feb 2027, about 55 cm")
+  expect shown.contains("Ann, needed now, for 3 × bodysuit")
+  expect shown.contains("│ Feb 2027 ┃") and shown.contains("│ · 1 × bodysuit ┃")
+  expect shown.contains("1 × hat (Lune 3m): wrong season")
 }
 
 test "before the birth, the due date is shown" {
@@ -46,116 +24,118 @@ test "before the birth, the due date is shown" {
 }
 
 test "a month shows what suits it, and what it's short of" {
-  february = screen_after("m")
+  var screen = Screen(three_bags(), "2027-02-20")
+  february = screen.press("m")
   expect february.contains("at 55–55.8 cm")
   expect february.contains("bodysuit 3/4, need 1 coat 0/1, need 1")
   expect february.contains("3 × bodysuit Ann ■■······· now") and not february.contains("striped")
 
-  march = screen_after("m{right}")
+  march = screen.press(right)
   expect march.contains("bodysuit 7/4 (3 on 1 Mar)")
   expect march.contains("4 × bodysuit, striped Bo ■■■····· from 2 Mar 2027")
 }
 
 test "the selected garment is explained" {
-  screen = screen_after("m{right}{down}")
-  expect screen.contains("Wren 3m is 56–62 cm. Fits from 2 Mar 2027 until 1 May 2027.")
-  expect screen.contains("For any season. Wear it from 2 Mar 2027.")
+  var screen = Screen(three_bags(), "2027-02-20")
+  shown = screen.press("m{right}{down}")
+  expect shown.contains("Wren 3m is 56–62 cm. Fits from 2 Mar 2027 until 1 May 2027.")
+  expect shown.contains("For any season. Wear it from 2 Mar 2027.")
 }
 
 test "the months stop at both ends, and the chosen one is always in sight" {
-  expect screen_after("m{left}") == screen_after("m")
-  last = screen_after("m{right.repeat(20)}")
+  var screen = Screen(three_bags(), "2027-02-20")
+  first = screen.press("m")
+  expect screen.press(left) == first
+  last = screen.press(right.repeat(20))
   expect last.contains("◀ Sep 2027 Oct 2027\n") and last.contains("77.3–80 cm")
   expect last.contains("None.")
 }
 
 test "a kind shows its counts for each month, and its garments from every bag" {
-  bodysuits = screen_after("k")
+  var screen = Screen(three_bags(), "2027-02-20")
+  bodysuits = screen.press("k")
   expect bodysuits.contains("│ Feb Mar Apr May Jun Jul Aug Sep Oct │")
   expect bodysuits.contains("Wanted 4 4 4 4 4 4 4 4 4")
   expect bodysuits.contains("Suitable 3 7 4 4 0 0 0 0 0")
   expect bodysuits.contains("Short 1 0 0 0 4 4 4 4 4")
 
-  coats = screen_after("k{down}{right}")
+  coats = screen.press("{down}{right}")
   expect coats.contains("1 × coat, red Ann ···□□···· wrong season")
   expect coats.contains("1 × coat Cy ········· keep for later")
   expect coats.contains("For Dec–Feb. Pass it along: its fitting dates miss its season.")
 }
 
 test "a bag shows when it's needed and what's in it" {
-  ann = screen_after("b")
+  var screen = Screen(three_bags(), "2027-02-20")
+  ann = screen.press("b")
   expect ann.contains("Open this one next. It's needed now.")
   expect ann.contains("3 to wear, 0 to keep for later, 1 to pass along.")
 
-  cy = screen_after("b{right}{right}")
+  cy = screen.press("{right}{right}")
   expect cy.contains("│ It's needed from 1 May 2027.") and not cy.contains("bodysuit")
   expect cy.contains("1 to wear, 1 to keep for later, 0 to pass along.")
 }
 
 test "empty lists can be browsed" {
-  var app = App { folder: baby_folder(), plan: Frozen.of(plan_on("2027-02-20", no_bags())) }
-  expect press(edit app, "m{down}").contains("Nothing is wanted this month.")
-  expect press(edit app, "{each("k", "b")}{right}{down}").contains("nothing in garments.csv")
-  expect press(edit app, "s{down}").contains("│ Nothing, up to 28 Oct 2027. │")
+  var screen = Screen(no_bags(), "2027-02-20")
+  expect screen.press("m{down}").contains("Nothing is wanted this month.")
+  expect screen.press("{each("k", "b")}{right}{down}").contains("nothing in garments.csv")
+  expect screen.press("s{down}").contains("│ Nothing, up to 28 Oct 2027. │")
 }
 
 type Cells = Int where 1 <= it <= 130
 
 test "any keys work at any size" (choices: List<u8>, columns: Cells, rows: Cells) {
-  var app = App.load(baby_folder()), session = ui.Session.new((columns, rows))
-  _ = render(edit session, edit app)
+  var screen = Screen(three_bags(), "2027-02-20", (columns, rows))
+  _ = screen.text()
   for choice in choices.first_items(40) {
-    events = session.active_events()
-    session.send_event(events[choice % events.size])
-    _ = render(edit session, edit app)
-    expect app.month < 9 and app.kind < 3 and app.bag < 3
+    events = screen.session.active_events()
+    screen.session.send_event(events[choice % events.size])
+    _ = screen.text()
+    expect screen.app.month < 9 and screen.app.kind < 3 and screen.app.bag < 3
   }
 }
 
 test "opening a bag moves the plan on to the next, and can be undone" {
-  expect screen_after("bo").contains("✓ Ann Bo Cy")
-  expect screen_after("").contains("Bo, needed from 2 Mar 2027")
-  expect screen_after("b").contains("Open this one next. It's needed from 2 Mar 2027.")
-  expect screen_after("b{left}on").contains("Ann, needed now")
-  expect screen_after("").contains("Ann, needed now")
+  var screen = Screen(three_bags(), "2027-02-20")
+  expect screen.press("bo").contains("✓ Ann Bo Cy")
+
+  screen.restart()
+  expect screen.text().contains("Bo, needed from 2 Mar 2027")
+  expect screen.press("b").contains("Open this one next. It's needed from 2 Mar 2027.")
+  expect screen.press("{left}on").contains("Ann, needed now")
+
+  screen.restart()
+  expect screen.text().contains("Ann, needed now")
 }
 
 test "a mark that can't be saved isn't shown, and the next key clears the message" {
   Fs.free_bytes = 0
-  var app = App.load(baby_folder())
-  screen = press(edit app, "bo")
-  expect screen.contains("Not saved: ") and screen.contains("Open this one next.")
-  expect not press(edit app, down).contains("Not saved: ")
+  var screen = Screen(three_bags(), "2027-02-20")
+  shown = screen.press("bo")
+  expect shown.contains("Not saved: ") and shown.contains("Open this one next.")
+  expect not screen.press(down).contains("Not saved: ")
 }
 
 test "r picks up a change to the lists, even if the chosen bag is gone" {
-  var app = App.load(baby_folder())
+  var screen = Screen(three_bags(), "2027-02-20")
   io.save("baby/garments.csv", "bag,kind,count,maker,label,season\nGran,bib,2,Wren,3m,any")
-  screen = press(edit app, "b{right}{right}r")
-  expect screen.contains("2 × bib Gran") and screen.contains("Reloaded.")
+  shown = screen.press("b{right}{right}r")
+  expect shown.contains("2 × bib Gran") and shown.contains("Reloaded.")
 }
 
 test "after a mistake, the last good plan stays on the screen" {
-  var app = App.load(baby_folder())
+  var screen = Screen(three_bags(), "2027-02-20")
   io.save("baby/growth.csv", "date,length\nsoon,50")
-  screen = press(edit app, "r")
-  expect screen.contains("Not reloaded: growth.csv, line 2: ")
-    and screen.contains("Ann, needed now")
+  shown = screen.press("r")
+  expect shown.contains("Not reloaded: growth.csv, line 2: ") and shown.contains("Ann, needed now")
 }
 
-fn family_app(family: Family) -> App {
-  App { folder: baby_folder(), plan: Frozen.of(family.plan()), opened: family.opened_bags() }
-}
-
-// A family's screen after these keys, with room for every month and every garment.
-fn family_screen(family: Family, keys: Str) -> Text {
-  var app = family_app(family), session = ui.Session.new((130, 24 + family.pieces.size))
-  session.send_keys(keys)
-  render(edit session, edit app)
-}
+// A size with room for every month and every garment.
+fn room_for(family: Family) -> (Int, Int) { (130, 24 + family.pieces.size) }
 
 // Checks that the table has these rows and no others, with timelines from the month at `first`.
-fn expect_garments(screen: Str, model: Model, rows: [Row], first: Size = 0) {
+fn expect_garments(shown: Str, model: Model, rows: [Row], first: Size = 0) {
   months = model.months()[first..].first_items(12).map(month => copy month)
   expected = rows.map(row => {
     timeline = months.map(month => {
@@ -166,54 +146,57 @@ fn expect_garments(screen: Str, model: Model, rows: [Row], first: Size = 0) {
     "│ {row.description()} {row.piece.bag.typed} {timeline.join("")} {model.verdict(row)} │"
   })
 
-  shown = screen.lines().filter(line => line.contains(" × ")).map(line => "{line}")
-  expect shown.sorted() == expected.sorted()
+  listed = shown.lines().filter(line => line.contains(" × ")).map(line => "{line}")
+  expect listed.sorted() == expected.sorted()
 }
 
 test "a month's page shows what the model works out" (family: Family, choice: u8) {
   model = family.model()
   position = choice % model.months().size
   month = model.months()[position]
-  screen = family_screen(family, "m{right.repeat(position)}")
+  var screen = Screen.of_family(family, room_for(family))
+  shown = screen.press("m{right.repeat(position)}")
   for kind in model.kinds() {
     counts = model.counts(kind, month)
     var line = " {kind.name} {counts.suitable}/{counts.wanted}"
     if counts.short > 0 { line += ", need {counts.short}" }
     if counts.warning is some((on, count)) { line += " ({count} on {on.day} {month_of(on)})" }
-    expect screen.contains("{line} ") == (counts.wanted > 0)
+    expect shown.contains("{line} ") == (counts.wanted > 0)
   }
 
   suiting = model.rows.filter(row => month.any(on => row.worn.has(on)))
-  expect_garments(screen, model, suiting, position)
+  expect_garments(shown, model, suiting, position)
 }
 
 test "so does a kind's page" (family: Family) {
   model = family.model()
+  var screen = Screen.of_family(family, room_for(family))
   for position, kind in model.kinds() {
-    screen = family_screen(family, "k{right.repeat(position)}")
+    shown = screen.press(if position == 0 { "k" } else { right })
     months = model.months().map(month => model.counts(kind, month))
-    expect screen.contains("│ Wanted {months.map(one => "{one.wanted}").join(" ")} │")
-    expect screen.contains("│ Suitable {months.map(one => "{one.suitable}").join(" ")} │")
-    expect screen.contains("│ Short {months.map(one => "{one.short}").join(" ")} │")
-    expect_garments(screen, model, model.rows.filter(row => row.piece.kind == kind))
+    expect shown.contains("│ Wanted {months.map(one => "{one.wanted}").join(" ")} │")
+    expect shown.contains("│ Suitable {months.map(one => "{one.suitable}").join(" ")} │")
+    expect shown.contains("│ Short {months.map(one => "{one.short}").join(" ")} │")
+    expect_garments(shown, model, model.rows.filter(row => row.piece.kind == kind))
   }
 }
 
 test "so does a bag's page" (family: Family) {
   model = family.model()
+  var screen = Screen.of_family(family, room_for(family))
   for position, bag in model.bags() {
-    screen = family_screen(family, "b{left.repeat(3)}{right.repeat(position)}")
+    shown = screen.press(if position == 0 { "b{left.repeat(3)}" } else { right })
     rows = model.rows.filter(row => row.piece.bag == bag)
     to_wear = rows.filter(row => row.verdict == :wear).sum(row => row.piece.count)
     to_keep = rows.filter(row => row.verdict == :keep).sum(row => row.piece.count)
     to_pass = rows.sum(row => row.piece.count) - to_wear - to_keep
-    expect screen.contains("│ {to_wear} to wear, {to_keep} to keep for later, {to_pass} to pass")
-    expect screen.contains("Open this one next.") == (model.next_bag()?.0 == bag)
-    expect screen.contains("│ Opened.") == model.opened.has(bag)
-    expect screen.contains("│ Pass the whole bag along, unopened. │") == model.goes_whole(bag)
-    expect screen.contains("│ Nothing in it to wear by ")
+    expect shown.contains("│ {to_wear} to wear, {to_keep} to keep for later, {to_pass} to pass")
+    expect shown.contains("Open this one next.") == (model.next_bag()?.0 == bag)
+    expect shown.contains("│ Opened.") == model.opened.has(bag)
+    expect shown.contains("│ Pass the whole bag along, unopened. │") == model.goes_whole(bag)
+    expect shown.contains("│ Nothing in it to wear by ")
       == (not model.opened.has(bag) and to_wear == 0 and to_keep > 0)
-    expect_garments(screen, model, rows)
+    expect_garments(shown, model, rows)
   }
 }
 
@@ -225,42 +208,39 @@ test "the shopping page has the model's dates and lines, in order" (family: Fami
   end = written(model.dates[model.dates.size - 1])
   if expected.is_empty() { expected.push("│ Nothing, up to {end}. │") }
 
-  var app = App { folder: baby_folder(), plan: Frozen.of(family.plan()), page: :shopping }
-  var session = ui.Session.new((80, 24 + expected.size))
-  shown = render(edit session, edit app).lines().map(line => "{line}")
+  var screen = Screen.of_family(family, (80, 24 + expected.size))
+  shown = screen.press("s").lines().map(line => "{line}")
   expect shown.filter(line => line.starts_with("│") and line != "│ │") == expected
 }
 
 test "the largest counts are shown whole, and apart" {
   garments = "bag,kind,count,maker,label,season\n" + "Ann,bib,9999,Wren,newborn,any\n".repeat(2)
-  sources = lists.Sources { ..three_bags(), garments, wanted: "kind,count,season\nbib,9999,any" }
-  var app = App { folder: baby_folder(), plan: Frozen.of(plan_on("2027-02-20", sources)) }
-  screen = press(edit app, "k")
-  expect screen.contains("Wanted 9999 9999 9999 ") and screen.contains("Suitable 19998 19998 0 ")
+  sources = Sources { ..three_bags(), garments, wanted: "kind,count,season\nbib,9999,any" }
+  var screen = Screen(sources, "2027-02-20")
+  shown = screen.press("k")
+  expect shown.contains("Wanted 9999 9999 9999 ") and shown.contains("Suitable 19998 19998 0 ")
 }
 
-// The screen at 80 by 24 after these keys, if the only garment is this one.
-fn screen_with(bag: Str, maker: Str, note: Str, keys: Str) -> Text {
-  sources = lists.Sources {
+fn one_garment(bag: Str, maker: Str, note: Str) -> Sources {
+  Sources {
     ..three_bags(),
     garments: "bag,kind,count,maker,label,season,note\n{bag},bib,1,{maker},0-3 months,any,{note}",
     sizes: "maker,label,from,to\n{maker},0-3 months,56,62",
   }
-
-  var app = App { folder: baby_folder(), plan: Frozen.of(plan_on("2027-02-20", sources)) }
-  press(edit app, keys).replace("\n", " ")
 }
 
 test "everyday names don't hide a garment's last fitting day, its bag or its note" {
   (bag, note) = ("Grandma and Grandpa 2", "the striped one with yellow poppers")
-  screen = screen_with(bag, "Marks and Spencer", note, "m{right}")
-  expect screen.contains("until 1 May 2027.")
-  expect screen.contains(bag) and screen.contains(note)
+  var screen = Screen(one_garment(bag, "Marks and Spencer", note), "2027-02-20")
+  shown = screen.press("m{right}").replace("\n", " ")
+  expect shown.contains("until 1 May 2027.")
+  expect shown.contains(bag) and shown.contains(note)
 }
 
 test "a note of any length leaves room for the rest" {
-  screen = screen_with("Ann", "Marks and Spencer", "soft ".repeat(500), "m{right}")
-  expect screen.contains("until 1 May 2027.") and screen.contains("1 × bib, soft")
+  var screen = Screen(one_garment("Ann", "Marks and Spencer", "soft ".repeat(500)), "2027-02-20")
+  shown = screen.press("m{right}").replace("\n", " ")
+  expect shown.contains("until 1 May 2027.") and shown.contains("1 × bib, soft")
 }
 
 type WordCount = Int where 1 <= it <= 15
@@ -273,55 +253,48 @@ test "all that's known of the selected garment can be read, on every page" (
   bag = "gran ".repeat(bag_words - 1) + "Bea"
   maker = "wren ".repeat(maker_words - 1) + "Ltd"
   note = "very ".repeat(note_words - 1) + "soft"
-  screen = screen_with(bag, maker, note, each("m{right}", "k{right}{right}", "b"))
+  var screen = Screen(one_garment(bag, maker, note), "2027-02-20")
+  shown = screen.press(each("m{right}", "k{right}{right}", "b")).replace("\n", " ")
   for detail in [bag, note, "{maker} 0-3 months is 56–62 cm.", "2 Mar 2027 until 1 May 2027."] {
-    expect screen.contains(detail)
+    expect shown.contains(detail)
   }
 
-  expect screen.contains("For any season. Wear it from 2 Mar 2027.") and screen.contains("q quit")
+  expect shown.contains("For any season. Wear it from 2 Mar 2027.") and shown.contains("q quit")
 }
-
-// Puts these lists in the folder, and loads them.
-fn load(sources: lists.Sources, today: Str = "2027-01-07") -> App {
-  Fs.files = disk_with(sources).files
-  App.load(Folder { ..baby_folder(), fixed_date: date(today) })
-}
-
-fn load_example() -> App { load(example()) }
 
 test "after a reload, o marks the bag that we were on, even if it has moved" {
-  var app = load_example()
-  expect press(edit app, "b{right}{right}").contains("Bag: Cousin Jo")
+  var screen = Screen(example())
+  expect screen.press("b{right}{right}").contains("Bag: Cousin Jo")
   garments = io.read_text("baby/garments.csv")
   jos = garments.lines().filter(line => line.starts_with("Cousin Jo,")).join("\n")
   others = garments.lines().filter(line => not line.starts_with("Cousin Jo,")).join("\n")
 
   io.save("baby/garments.csv", "{others}\n{jos}")
-  expect press(edit app, "ro").contains("Bag: Cousin Jo")
+  expect screen.press("ro").contains("Bag: Cousin Jo")
   expect io.read_text("baby/opened.txt") == "Cousin Jo\n"
 
   io.save("baby/garments.csv", others)
-  screen = press(edit app, "r")
-  expect screen.contains("Bag: Priya") and screen.ends_with("Reloaded. Cousin Jo is gone.")
+  shown = screen.press("r")
+  expect shown.contains("Bag: Priya") and shown.ends_with("Reloaded. Cousin Jo is gone.")
 }
 
 test "a reload keeps the chosen month and kind" {
-  var app = load_example()
-  july = press(edit app, "m{right.repeat(6)}")
-  cardigans = press(edit app, "k{right.repeat(3)}r")
+  var screen = Screen(example())
+  july = screen.press("m{right.repeat(6)}")
+  cardigans = screen.press("k{right.repeat(3)}r")
   expect cardigans.contains("1 × cardigan, yellow") and cardigans.ends_with("Reloaded.")
-  expect press(edit app, "m") == july and july.contains(" JASONDJF ")
+  expect screen.press("m") == july and july.contains(" JASONDJF ")
 }
 
 // The heading of the timelines, without its spaces.
-fn timeline_heading(screen: Str) -> Text {
-  headings = screen.cut_text("│ Garment Bag ").1 else panic("there's no table")
+fn timeline_heading(shown: Str) -> Text {
+  headings = shown.cut_text("│ Garment Bag ").1 else panic("there's no table")
   headings.cut_text(" To wear").0.replace(" ", "")
 }
 
 // The row of months over a kind's counts.
-fn counted_months(screen: Str) -> Text {
-  lines = screen.lines()
+fn counted_months(shown: Str) -> Text {
+  lines = shown.lines()
   wanted = lines.find_where(line => line.starts_with("│ Wanted ")) else panic("there are no counts")
   lines[wanted - 1].trim_prefix("│ ").trim_suffix(" │")
 }
@@ -333,35 +306,33 @@ test "a timeline that stops before the plan does ends in …" {
     ("m{right}", "FMAMJJASONDJ…"),
     ("m{right}{right}", "MAMJJASONDJF"),
   )
-  var app = load_example()
-  expect timeline_heading(press(edit app, keys)) == heading
+  var screen = Screen(example())
+  expect timeline_heading(screen.press(keys)) == heading
 }
 
 const year = "Jan Feb Mar Apr May Jun Jul Aug Sep Oct Nov Dec"
 
 test "so do a kind's counts" {
-  var app = load_example()
-  expect counted_months(press(edit app, "k")) == "{year} Jan Feb"
+  var screen = Screen(example())
+  expect counted_months(screen.press("k")) == "{year} Jan Feb"
   io.append_lines("baby/growth.csv", "2028-12-10,87\n")
-  expect counted_months(press(edit app, "r")) == "{year} Jan Feb Mar Apr …"
+  expect counted_months(screen.press("r")) == "{year} Jan Feb Mar Apr …"
 }
 
 type MonthCount = Int where 1 <= it <= 48
 type Columns = Int where 80 <= it <= 200
 
-// Loads a plan for this many months from January 2027. A crowded one has a table that scrolls, and
+// Lists for this many months from January 2027. Crowded ones have a table that scrolls, and
 // counts of six digits.
-fn load_months(months: MonthCount, is_crowded: Bool) -> App {
+fn lists_lasting(months: MonthCount, is_crowded: Bool) -> Sources {
   last = "{2027 + (months - 1) / 12}-{((months - 1) % 12 + 1).zero_pad(2)}-20"
   rows = if is_crowded { "Jo,bib,9999,Wren,3m,any\n".repeat(20) } else { "Jo,bib,1,Wren,3m,any" }
-  sources = lists.Sources {
+  Sources {
     ..no_bags(),
     garments: "bag,kind,count,maker,label,season\n{rows}",
     sizes: "maker,label,from,to\nWren,3m,0,99",
     growth: "date,length\n2027-01-01,50\n{last},80",
   }
-
-  App { folder: baby_folder(), plan: Frozen.of(plan_on("2027-01-07", sources)) }
 }
 
 fn expect_later_months_marked(
@@ -370,19 +341,18 @@ fn expect_later_months_marked(
   columns: Columns,
   is_crowded: Bool,
 ) {
-  var app = load_months(months, is_crowded), session = ui.Session.new((columns, 24))
-  app.month = chosen
+  var screen = Screen(lists_lasting(months, is_crowded), size: (columns, 24))
+  screen.app.month = chosen
   names = List.filled_by(months, month => "{year.words().list()[month % 12]}")
   for (key, first) in [("m", chosen), ("b", 0), ("k", 0)] {
-    session.send_keys(key)
     initials = names[first..].first_items(12).map(name => "{name[..1]}").join("")
-    expect timeline_heading(render(edit session, edit app))
+    expect timeline_heading(screen.press(key))
       == initials + if first + 12 < months { "…" } else { "" }
   }
 
   // The border, its padding and the word "Suitable" take 12 columns.
   room = (columns - 12) / if is_crowded { 7 } else { 4 }
-  counted = counted_months(render(edit session, edit app))
+  counted = counted_months(screen.text())
   if months <= room {
     expect counted == names.join(" ")
   } else {
@@ -404,20 +374,18 @@ test "that holds where the months only just fit, and where they only just don't"
 }
 
 // What's highlighted after these keys, as one line. A row may wrap after a range's dash.
-fn selected_after(edit app: App, keys: Str) -> Text {
-  var session = ui.Session.new((80, 24))
-  session.send_keys(keys)
-  frame = session.render((edit provider) => with ui.View = edit provider { show(edit app) })
-  ui.highlighted_text(frame).words().list().join(" ").replace("– ", "–")
+fn selected_after(edit screen: Screen, keys: Str) -> Text {
+  _ = screen.press(keys)
+  ui.highlighted_text(screen.frame()).words().list().join(" ").replace("– ", "–")
 }
 
 test "the arrows select a line to buy, and stop at both ends" {
-  var app = load_example()
-  screen = press(edit app, "s")
-  expect screen.contains("[s] Shopping") and screen.contains("\nNeeded now.\n")
-  expect selected_after(edit app, "{up}{down}")
+  var screen = Screen(example())
+  shown = screen.press("s")
+  expect shown.contains("[s] Shopping") and shown.contains("\nNeeded now.\n")
+  expect selected_after(edit screen, "{up}{down}")
     == "· 2 × cardigan, Petit Lune 3 months (54–60 cm), for 53 days"
-  expect selected_after(edit app, down.repeat(20))
+  expect selected_after(edit screen, down.repeat(20))
     == "from 29 Nov 2027 · 1 × sleepsuit, Little Wren 9-12 months (72–80 cm), for 93 days"
 }
 
@@ -429,15 +397,15 @@ test "the selected line and its date can be read in full, however far down it is
   kind = "very ".repeat(kind_words) + "soft"
   maker = "wren ".repeat(maker_words) + "Ltd"
   wanted = List.filled_by(30, number => "{kind} {number},2,spring\n").join("")
-  var app = load(lists.Sources {
+  var screen = Screen(Sources {
     ..two_vests(),
     sizes: "maker,label,from,to\nLune,1m,50,54\n{maker},3m,55,62",
     wanted: "kind,count,season\n{wanted}",
   })
 
-  expect selected_after(edit app, "s{down.repeat(choice % 30)}")
+  expect selected_after(edit screen, "s{down.repeat(choice % 30)}")
     .ends_with("· 2 × {kind} {choice % 30}, {maker} 3m (55–62 cm), for 2 days")
-  expect press(edit app, "").contains("\nNeeded from 1 Mar 2027.\n")
+  expect screen.text().contains("\nNeeded from 1 Mar 2027.\n")
 }
 
 test "Bought is always opened, so it's never next, and o only says so" {
@@ -450,38 +418,42 @@ test "Bought is always opened, so it's never next, and o only says so" {
     sources.garments += "\n{name},vest,1,Lune,1m,any"
   }
 
-  var app = load(sources)
-  expect press(edit app, "").contains("Jo, needed from 26 Jan 2027")
+  var screen = Screen(sources)
+  expect screen.text().contains("Jo, needed from 26 Jan 2027")
   before = copy Fs.files
-  screen = press(edit app, "b{right}o")
-  expect screen.contains("\nJo ✓ {name}\n") and screen.contains("│ Opened. │")
-  expect screen.ends_with("\n{name} is always opened.") and Fs.files == before
+  shown = screen.press("b{right}o")
+  expect shown.contains("\nJo ✓ {name}\n") and shown.contains("│ Opened. │")
+  expect shown.ends_with("\n{name} is always opened.") and Fs.files == before
 }
 
 const bought_headings = "kind,count,maker,label,season\n"
 
-fn to_buy(app: App) -> List<Text> { app.plan.shopping.map(line => words.shopping_line(line)) }
+fn to_buy(screen: Screen) -> List<Text> {
+  screen.app.plan.shopping.map(line => words.shopping_line(line))
+}
 
 test "x saves the selected line as bought, and the plan counts it" {
-  var app = load_example()
-  before = copy app
-  expect press(edit app, "s").contains("x tick as bought")
-  screen = press(edit app, "{down.repeat(6)}x")
-  expect screen.ends_with("\nBought 3 × romper, Nordvik 74 (68–74 cm). Reloaded.")
+  var screen = Screen(example())
+  before = copy screen.app
+  expect screen.press("s").contains("x tick as bought")
+  shown = screen.press("{down.repeat(6)}x")
+  expect shown.ends_with("\nBought 3 × romper, Nordvik 74 (68–74 cm). Reloaded.")
   expect io.read_text("baby/bought.csv") == "{bought_headings}romper,3,Nordvik,74,summer\n"
-  expect app.plan.shopping == before.plan.shopping.filter(line => line.kind != "romper")
-  expect report.still_needed(app.plan).entries
+  expect screen.app.plan.shopping == before.plan.shopping.filter(line => line.kind != "romper")
+  expect report.still_needed(screen.app.plan).entries
     .all(entry => entry.heading != "Jul 2027" and entry.heading != "Aug 2027")
-  expect press(edit app, "b{right.repeat(9)}").contains("✓ Bought\n")
+  expect screen.press("b{right.repeat(9)}").contains("✓ Bought\n")
 
-  expect press(edit app, "s" + "{up}x".repeat(8)).contains("│ Nothing, up to 29 Feb 2028. │")
-  printed = report.text(app.plan, app.opened)
+  expect screen.press("s" + "{up}x".repeat(8)).contains("│ Nothing, up to 29 Feb 2028. │")
+  printed = report.text(screen.app.plan, screen.app.opened)
   for title in ["Still needed", "To buy"] {
     expect printed.contains("{title}\n  Nothing, up to 29 Feb 2028.\n")
   }
 
-  expect report.open_next(app.plan, app.opened) == report.open_next(before.plan, before.opened)
-  expect report.pass_along(app.plan, app.opened) == report.pass_along(before.plan, before.opened)
+  expect report.open_next(screen.app.plan, screen.app.opened)
+    == report.open_next(before.plan, before.opened)
+  expect report.pass_along(screen.app.plan, screen.app.opened)
+    == report.pass_along(before.plan, before.opened)
 }
 
 test "x saves nothing on a line with no size, with no lines, or on another page" {
@@ -492,8 +464,8 @@ test "x saves nothing on a line with no size, with no lines, or on another page"
     (no_bags(), "sx", "q quit"),
     (two_vests(), "xmxkxbx", "q quit"),
   )
-  var app = load(sources)
-  expect press(edit app, keys).ends_with(footer) and not io.exists("baby/bought.csv")
+  var screen = Screen(sources)
+  expect screen.press(keys).ends_with(footer) and not io.exists("baby/bought.csv")
 }
 
 test "a tick has each season in which its kind is wanted" {
@@ -501,17 +473,15 @@ test "a tick has each season in which its kind is wanted" {
   sources.sizes += "\nOak,62,56,62"
   sources.seasons += "\nsummer,Jun,Aug"
   sources.wanted = "kind,count,season\nvest,3,winter\nvest,0,summer\nvest,4,spring"
-  var app = load(sources)
-  _ = press(edit app, "s{down}x")
+  var screen = Screen(sources)
+  _ = screen.press("s{down}x")
   expect io.read_text("baby/bought.csv") == "{bought_headings}vest,4,Wren,3m,winter+spring\n"
 }
 
 test "a tick keeps a bought.csv that a spreadsheet has changed" {
   bought = "season;kind;count;maker;label;shop\nany;vest;1;Wren;newborn;market"
-  Fs.files = disk_with(lists.Sources { ..two_vests(), bought }).files
-  folder = Folder { ..baby_folder(), fixed_date: date("2027-02-01") }
-  var app = App.load(folder)
-  expect report.text(app.plan, app.opened).ends_with("""
+  var screen = Screen(Sources { ..two_vests(), bought }, "2027-02-01")
+  expect report.text(screen.app.plan, screen.app.opened).ends_with("""
     To buy
       now  3 × vest, Wren 3m (55–62 cm), for 30 days
 
@@ -521,16 +491,16 @@ test "a tick keeps a bought.csv that a spreadsheet has changed" {
 
     """)
 
-  _ = press(edit app, "sx")
-  restarted = App.load(folder)
-  expect to_buy(restarted).is_empty() and restarted.next_opening() is none
+  _ = screen.press("sx")
+  screen.restart()
+  expect to_buy(screen).is_empty() and screen.app.next_opening() is none
   expect io.read_text("baby/bought.csv") == "{bought}\nany;vest;3;Wren;3m;\n"
 }
 
 test "a tick from a copy that hasn't reloaded keeps the other parent's" {
-  var one = load(two_vests()), other = load(two_vests())
-  _ = press(edit one, "sx")
-  _ = press(edit other, "s{down}x")
+  var one = Screen(two_vests()), other = Screen(two_vests())
+  _ = one.press("sx")
+  _ = other.press("s{down}x")
   expect io.read_text("baby/bought.csv")
     == "{bought_headings}vest,3,Wren,newborn,any\nvest,3,Wren,3m,any\n"
   expect to_buy(other).is_empty()
@@ -539,7 +509,7 @@ test "a tick from a copy that hasn't reloaded keeps the other parent's" {
 type Obstacle = mistake | full_disk | link
 
 test "if a tick can't be saved, the plan stays and the notice says why" {
-  var app = load(two_vests())
+  var screen = Screen(two_vests())
   why = match each(Obstacle.all) {
     :mistake => {
       io.save("baby/growth.csv", "date,length\nsoon,50")
@@ -555,32 +525,32 @@ test "if a tick can't be saved, the plan stays and the notice says why" {
     }
   }
 
-  (files, lines) = (copy Fs.files, to_buy(app))
-  expect press(edit app, "s{down}x").contains("\nNot saved: {why}")
-  expect Fs.files == files and to_buy(app) == lines and app.row == 1
+  (files, lines) = (copy Fs.files, to_buy(screen))
+  expect screen.press("s{down}x").contains("\nNot saved: {why}")
+  expect Fs.files == files and to_buy(screen) == lines and screen.app.row == 1
 }
 
 const ticked_notice = "\nAlready ticked. Choose the next line with ↑ or ↓."
 const trousers_row = "trousers,3,Petit Lune,3 months,any\n"
 
 test "a second x saves nothing, until a line is chosen" {
-  var app = load_example()
+  var screen = Screen(example())
   rompers = "{bought_headings}romper,3,Nordvik,74,summer\n"
-  screen = press(edit app, "s{down.repeat(6)}xxx")
+  shown = screen.press("s{down.repeat(6)}xxx")
   expect io.read_text("baby/bought.csv") == rompers
-  expect screen.contains("· 3 × trousers") and screen.ends_with(ticked_notice)
+  expect shown.contains("· 3 × trousers") and shown.ends_with(ticked_notice)
 
-  _ = press(edit app, "{up}x")
+  _ = screen.press("{up}x")
   expect io.read_text("baby/bought.csv") == rompers + trousers_row
 }
 
 test "a tick that wasn't saved can be tried again at once" {
-  var app = load_example()
+  var screen = Screen(example())
   io.append_lines("baby/wanted.csv", "bib,lots,any\n")
-  expect press(edit app, "sx").contains("Not saved: ") and not io.exists("baby/bought.csv")
+  expect screen.press("sx").contains("Not saved: ") and not io.exists("baby/bought.csv")
 
   io.save("baby/wanted.csv", example().wanted)
-  _ = press(edit app, "x")
+  _ = screen.press("x")
   expect io.read_text("baby/bought.csv") == bought_headings + trousers_row
 }
 
@@ -612,27 +582,27 @@ table Between     | typed: Str                 | frees_x: Bool {
 data Attempt { after: Between, is_refused: Bool = false }
 
 fn expect_only_chosen_lines_saved(attempts: [Attempt]) {
-  var app = App { ..load_example(), page: :shopping }, session = ui.Session.new((80, 24))
+  var screen = Screen(example())
+  _ = screen.press("s")
   var chosen = List<Text>(), is_free = true
   for attempt in attempts {
-    session.send_keys(attempt.after.typed)
-    before = render(edit session, edit app)
+    before = screen.press(attempt.after.typed)
     if attempt.after.frees_x { is_free = true }
     expect not (is_free and before.ends_with(ticked_notice))
 
-    selected = copy to_buy(app)[app.row]
+    selected = copy to_buy(screen)[screen.app.row]
     if attempt.is_refused { io.append_lines("baby/wanted.csv", "bib,lots,any\n") }
-    session.send_keys("x")
-    screen = render(edit session, edit app)
+    shown = screen.press("x")
     io.save("baby/wanted.csv", example().wanted)
 
     is_saved = is_free and not attempt.is_refused
     if is_saved { chosen.push(selected.cut_text(" (").0) }
-    bought =
-      app.folder.read_plan().items.map(item => item.garment).filter(one => one.bag == "Bought")
+    bought = screen.app.folder.read_plan().items
+      .map(item => item.garment)
+      .filter(one => one.bag == "Bought")
     expect bought.map(one => "{one.count} × {one.kind}, {one.maker} {one.label}") == chosen
-    expect screen.contains("\nBought ") == is_saved
-    expect screen.ends_with(ticked_notice) == not is_free
+    expect shown.contains("\nBought ") == is_saved
+    expect shown.ends_with(ticked_notice) == not is_free
     if is_saved { is_free = false }
   }
 }
@@ -652,23 +622,23 @@ test "that holds of each thing that can follow a tick" {
 }
 
 test "the wheel chooses a line too" {
-  var app = load_example()
-  expect press(edit app, "s{down.repeat(6)}x\x1b[<65;9;5Mxx").ends_with(ticked_notice)
+  var screen = Screen(example())
+  expect screen.press("s{down.repeat(6)}x\x1b[<65;9;5Mxx").ends_with(ticked_notice)
   expect io.read_text("baby/bought.csv").lines().size == 3
 }
 
 // What the Next page has under "Pass along", as one line, since the panel wraps what's long.
-fn passed_along(screen: Str) -> Text {
-  rows = screen.cut_text("Pass along").1 else panic("it isn't the Next page")
+fn passed_along(shown: Str) -> Text {
+  rows = shown.cut_text("Pass along").1 else panic("it isn't the Next page")
   cells = rows.lines().filter_map(row => row.cut_text("│ ").1?.cut_text("│ ").1)
   cells.map(cell => cell.trim_suffix("│")).join(" ").words().list().join(" ")
 }
 
 test "a whole bag's page says so, over its counts and its garments" {
-  var app = load(late_bags(), "2027-02-01")
-  expect press(edit app, "b").contains("│ Open this one next. It's needed now. │")
+  var screen = Screen(late_bags(), "2027-02-01")
+  expect screen.press("b").contains("│ Open this one next. It's needed now. │")
 
-  jo = press(edit app, left)
+  jo = screen.press(left)
   expect jo.contains("│ Pass the whole bag along, unopened. │") and not jo.contains("Nothing in it")
   expect jo.contains("│ 0 to wear, 0 to keep for later, 5 to pass along. │")
   expect jo.contains("│ 2 × vest Jo ·· outgrown │")
@@ -676,24 +646,24 @@ test "a whole bag's page says so, over its counts and its garments" {
 }
 
 test "o changes at once between a whole bag and its rows" {
-  var app = load(late_bags(), "2027-02-01")
+  var screen = Screen(late_bags(), "2027-02-01")
   others = "Sam · 1 × vest (Lune 1m): outgrown Kit · the whole bag, unopened (1 garment)"
   whole = "Jo · the whole bag, unopened (5 garments) {others}"
-  expect passed_along(press(edit app, "")) == whole
+  expect passed_along(screen.text()) == whole
 
-  jo = press(edit app, "b{left}o")
+  jo = screen.press("b{left}o")
   expect jo.contains("│ Opened. │") and not jo.contains("whole bag")
-  expect passed_along(press(edit app, "n"))
+  expect passed_along(screen.press("n"))
     == "Jo · 2 × vest (Lune 1m): outgrown · 3 × romper, lemons (Wren 3m): wrong season {others}"
 
-  expect press(edit app, "b{left}o").contains("│ Pass the whole bag along, unopened. │")
-  expect passed_along(press(edit app, "n")) == whole
+  expect screen.press("b{left}o").contains("│ Pass the whole bag along, unopened. │")
+  expect passed_along(screen.press("n")) == whole
 }
 
 test "Bought never goes whole" {
-  sources = lists.Sources { ..late_bags(), bought: "{bought_headings}vest,2,Lune,1m,any" }
-  app = load(sources, "2027-02-01")
-  expect report.text(app.plan, app.opened).ends_with("""
+  sources = Sources { ..late_bags(), bought: "{bought_headings}vest,2,Lune,1m,any" }
+  screen = Screen(sources, "2027-02-01")
+  expect report.text(screen.app.plan, screen.app.opened).ends_with("""
     Pass along
       Jo      the whole bag, unopened (5 garments)
       Sam     1 × vest (Lune 1m): outgrown
@@ -707,8 +677,8 @@ test "nor does a bag with something to keep for after the estimate" {
   var sources = late_bags()
   sources.sizes += "\nWren,1y,74,80"
   sources.garments += "\nJo,coat,1,Wren,1y,any,\nLou,coat,1,Wren,1y,any,"
-  var app = load(sources, "2027-02-01")
-  expect report.text(app.plan, app.opened).ends_with("""
+  var screen = Screen(sources, "2027-02-01")
+  expect report.text(screen.app.plan, screen.app.opened).ends_with("""
     Pass along
       Jo   2 × vest (Lune 1m): outgrown
            3 × romper, lemons (Wren 3m): wrong season
@@ -716,7 +686,7 @@ test "nor does a bag with something to keep for after the estimate" {
       Kit  the whole bag, unopened (1 garment)
 
     """)
-  jo_or_lou = press(edit app, each("b{left}", "b{right}{right}"))
+  jo_or_lou = screen.press(each("b{left}", "b{right}{right}"))
   expect jo_or_lou.contains("│ Nothing in it to wear by 22 Mar 2027. │")
 }
 
@@ -724,28 +694,26 @@ test "the Next page passes along what the model does" (family: Family) {
   var expected = family.model().pass_along().map(((bag, lines)) => "{bag} · {lines.join(" · ")}")
   if expected.is_empty() { expected.push("Nothing yet.") }
 
-  var app = family_app(family), session = ui.Session.new((80, 24 + 2 * family.pieces.size))
-  expect passed_along(render(edit session, edit app)) == expected.join(" ")
+  var screen = Screen.of_family(family, (80, 24 + 2 * family.pieces.size))
+  expect passed_along(screen.text()) == expected.join(" ")
 }
 
 test "a whole bag's line is in sight, even if we had scrolled far down its rows" {
   var sources = late_bags()
   sources.garments += "\nJo,vest,30,Lune,1m,any,".repeat(40)
-  var app = load(sources, "2027-02-01"), session = ui.Session.new((80, 24))
-  session.send_keys("b{left}on{right}{down.repeat(20)}")
-  expect not passed_along(render(edit session, edit app)).contains("Jo")
+  var screen = Screen(sources, "2027-02-01")
+  expect not passed_along(screen.press("b{left}on{right}{down.repeat(20)}")).contains("Jo")
 
-  session.send_keys("b{left}on")
-  expect passed_along(render(edit session, edit app))
+  expect passed_along(screen.press("b{left}on"))
     .starts_with("Jo · the whole bag, unopened (1205 garments) Sam")
 }
 
 test "a reload refuses a large size with a blank from, and the last good plan stays" {
-  var app = load_example()
-  before = to_buy(app)
+  var screen = Screen(example())
+  before = to_buy(screen)
   io.append_lines("baby/sizes.csv", "Nordvik,92,,92\n")
-  expect press(edit app, "sr").contains(`Not reloaded: sizes.csv, line 20: "from" can be blank`)
-  expect to_buy(app) == before
+  expect screen.press("sr").contains(`Not reloaded: sizes.csv, line 20: "from" can be blank`)
+  expect to_buy(screen) == before
 }
 
 test "a kind with a Turkish capital is the same kind" {
@@ -753,7 +721,7 @@ test "a kind with a Turkish capital is the same kind" {
   var sources = example()
   sources.garments += "Priya,{have},3,Little Wren,0-3 months,any,"
   sources.wanted += "{wanted},3,any"
-  plan = load(sources, "2027-02-01").plan
+  plan = plan_on("2027-02-01", sources)
   expect report.still_needed(plan).entries[0].lines.filter(line => not line.starts_with("("))
     == ["1 × cardigan"]
   expect plan.shopping.filter(line => line.date == plan.today).map(line => line.kind)
@@ -769,27 +737,27 @@ test "so is a bag, but other accents still count" {
     Zoë,bodysuit,1,Nordvik,80,any,
     Zoe,bodysuit,1,Nordvik,80,any,
     """
-  var app = load(sources, "2027-02-01")
-  expect app.plan.bags[8..].map(bag => bag.name) == ["İpek", "Zoë", "Zoe"]
-  expect report.pass_along(app.plan, app.opened).entries.last() is some(entry)
+  var screen = Screen(sources, "2027-02-01")
+  expect screen.app.plan.bags[8..].map(bag => bag.name) == ["İpek", "Zoë", "Zoe"]
+  expect report.pass_along(screen.app.plan, screen.app.opened).entries.last() is some(entry)
     and entry.heading == "İpek"
     and entry.lines == ["2 × bodysuit (Petit Lune 1 month): outgrown"]
 
   io.save("baby/opened.txt", "IPEK\n")
-  app.reload()
-  expect app.opened.keys() == ["İpek"]
+  screen.app.reload()
+  expect screen.app.opened.keys() == ["İpek"]
 }
 
 test "o and x save nothing through a link to the other's file, though it isn't there yet" {
   (name, target) = each(("opened.txt", "bought.csv"), ("bought.csv", "opened.txt"))
-  var app = load_example()
+  var screen = Screen(example())
   file_details.make_symlink_below(io.Folder.open_to_edit("baby"), name, target)
   files = copy Fs.files
   for keys in ["bo", "sx"] {
-    screen = press(edit app, keys)
-    expect screen.contains("\nNot saved: ") and screen.ends_with("so remove the link")
+    shown = screen.press(keys)
+    expect shown.contains("\nNot saved: ") and shown.ends_with("so remove the link")
   }
 
-  expect app.opened.is_empty() and Fs.files == files and not io.exists("baby/{target}")
-  expect App.load(app.folder).opened.is_empty()
+  expect screen.app.opened.is_empty() and Fs.files == files and not io.exists("baby/{target}")
+  expect App.load(screen.app.folder).opened.is_empty()
 }
