@@ -1,5 +1,5 @@
 // How a month's page fits its counts on the screen. view.tests has what the pages say.
-import ./fixtures { baby_folder, disk_with, example, plan_on }
+import ./fixtures { disk_with, example }
 import ./garment { Count }
 import ./lists { Sources }
 import ./screen { Screen }

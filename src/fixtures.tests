@@ -9,6 +9,9 @@ import ./lists { Sources }
 import ./plan { Plan }
 import ./season { Season }
 
+// The length of a generated name or note.
+pub type WordCount = Int where 1 <= it <= 15
+
 pub fn date(text: Str) -> Date { Date.parse(text) else panic("{text} isn't a date") }
 
 pub fn day(on: Str, cm: Int) -> Day { Day { date: date(on), length: cm * centimeter } }

@@ -1,5 +1,5 @@
 // The program on a screen with no terminal, for the tests of every page.
-import system
+import system { FakeDisk }
 import extra/term_ui as ui
 import extra/tui { Frame }
 import ./app { App }
@@ -15,7 +15,7 @@ pub const left = "\x1b[D"
 
 // Each test that uses a Screen provides a FakeDisk of its own, and that's the one that is used
 // here.
-with Fs, Disk, FileInfo, FileControl = system.FakeDisk.new()
+with Fs, Disk, FileInfo, FileControl = FakeDisk.new()
 
 pub data Screen { app: App, session: ui.Session }
 
