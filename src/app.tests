@@ -1,5 +1,5 @@
 import io
-import ./fixtures { baby_folder, date, disk_with, three_bags }
+import ./fixtures { baby_folder, disk_with, three_bags }
 import ./model { Family }
 
 with Fs, Disk, FileInfo, FileControl = disk_with(three_bags())
@@ -27,7 +27,7 @@ fn Edition.save(self, spell: fn(Name) -> Text) -> Folder {
   rows = @pieces.map(piece => "{spell(piece.bag)},{spell(piece.kind)} hat,1,Wren,3m,any\n")
   io.save("baby/garments.csv", "bag,kind,count,maker,label,season\n{rows.join("")}")
   io.save("baby/wanted.csv", "kind,count,season")
-  Folder { ..baby_folder(), fixed_date: date("2027-{@today.zero_pad(2)}-07") }
+  baby_folder("2027-{@today.zero_pad(2)}-07")
 }
 
 // A position in `names`, and the name that's there. An empty list has only position 0.

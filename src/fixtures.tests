@@ -94,6 +94,14 @@ pub fn late_bags() -> Sources {
   }
 }
 
+// Jo and Lou each have a coat that's still too large when the estimate ends.
+pub fn late_bags_with_coats() -> Sources {
+  var sources = late_bags()
+  sources.sizes += "\nWren,1y,74,80"
+  sources.garments += "\nJo,coat,1,Wren,1y,any,\nLou,coat,1,Wren,1y,any,"
+  sources
+}
+
 const example_garments: Str = embed "../example/garments.csv"
 const example_sizes: Str = embed "../example/sizes.csv"
 const example_growth: Str = embed "../example/growth.csv"

@@ -1,4 +1,9 @@
-import ./fixtures { example, late_bags, no_bags, plan_on, three_bags, two_vests }
+import system { FakeDisk }
+import ./app { App }
+import ./fixtures {
+  baby_folder, disk_with, example, late_bags, late_bags_with_coats, no_bags, plan_on, three_bags,
+  two_vests,
+}
 import ./lists
 import ./model { Answer, Family, written }
 
@@ -172,6 +177,35 @@ test "once all is outgrown, no bag is next and every bag goes whole" {
     Pass along
       Jo   the whole bag, unopened (5 garments)
       Sam  the whole bag, unopened (4 garments)
+      Kit  the whole bag, unopened (1 garment)
+
+    """)
+}
+
+test "Bought never goes whole" with Fs, Disk, FileInfo, FileControl = FakeDisk.new() {
+  sources = lists.Sources {
+    ..late_bags(),
+    bought: "kind,count,maker,label,season\nvest,2,Lune,1m,any",
+  }
+
+  Fs.files = disk_with(sources).files
+  app = App.load(baby_folder("2027-02-01"))
+  expect text(app.plan, app.opened).ends_with("""
+    Pass along
+      Jo      the whole bag, unopened (5 garments)
+      Sam     1 × vest (Lune 1m): outgrown
+      Kit     the whole bag, unopened (1 garment)
+      Bought  2 × vest (Lune 1m): outgrown
+
+    """)
+}
+
+test "a bag with something to keep for after the estimate doesn't go whole" {
+  expect text(plan_on("2027-02-01", late_bags_with_coats()), Set()).ends_with("""
+    Pass along
+      Jo   2 × vest (Lune 1m): outgrown
+           3 × romper, lemons (Wren 3m): wrong season
+      Sam  1 × vest (Lune 1m): outgrown
       Kit  the whole bag, unopened (1 garment)
 
     """)

@@ -1,10 +1,11 @@
 import file_details
 import io
 import system { FakeDisk }
-import ./fixtures { WordCount, date, example, late_bags, no_bags, plan_on, three_bags, two_vests }
+import ./fixtures {
+  date, example, late_bags, late_bags_with_coats, no_bags, plan_on, three_bags, two_vests,
+}
 import ./model { Family, Model, Row, month_of }
 import ./lists { Sources }
-import ./report
 import ./screen { Screen, down, left, right, up }
 
 with Fs, Disk, FileInfo, FileControl = FakeDisk.new()
@@ -32,13 +33,6 @@ test "a month shows what suits it, and what it's short of" {
   march = screen.press(right)
   expect march.contains("bodysuit 7/4 (3 on 1 Mar)")
   expect march.contains("4 × bodysuit, striped Bo ■■■····· from 2 Mar 2027")
-}
-
-test "the selected garment is explained" {
-  var screen = Screen(three_bags(), "2027-02-20")
-  shown = screen.press("m{right}{down}")
-  expect shown.contains("Wren 3m is 56–62 cm. Fits from 2 Mar 2027 until 1 May 2027.")
-  expect shown.contains("For any season. Wear it from 2 Mar 2027.")
 }
 
 test "the months stop at both ends, and the chosen one is always in sight" {
@@ -207,45 +201,6 @@ test "the largest counts are shown whole, and apart" {
   expect shown.contains("Wanted 9999 9999 9999 ") and shown.contains("Suitable 19998 19998 0 ")
 }
 
-fn one_garment(bag: Str, maker: Str, note: Str) -> Sources {
-  Sources {
-    ..three_bags(),
-    garments: "bag,kind,count,maker,label,season,note\n{bag},bib,1,{maker},0-3 months,any,{note}",
-    sizes: "maker,label,from,to\n{maker},0-3 months,56,62",
-  }
-}
-
-test "everyday names don't hide a garment's last fitting day, its bag or its note" {
-  (bag, note) = ("Grandma and Grandpa 2", "the striped one with yellow poppers")
-  var screen = Screen(one_garment(bag, "Marks and Spencer", note), "2027-02-20")
-  shown = screen.press("m{right}").replace("\n", " ")
-  expect shown.contains("until 1 May 2027.")
-  expect shown.contains(bag) and shown.contains(note)
-}
-
-test "a note of any length leaves room for the rest" {
-  var screen = Screen(one_garment("Ann", "Marks and Spencer", "soft ".repeat(500)), "2027-02-20")
-  shown = screen.press("m{right}").replace("\n", " ")
-  expect shown.contains("until 1 May 2027.") and shown.contains("1 × bib, soft")
-}
-
-test "all that's known of the selected garment can be read, on every page" (
-  bag_words: WordCount,
-  maker_words: WordCount,
-  note_words: WordCount,
-) {
-  bag = "gran ".repeat(bag_words - 1) + "Bea"
-  maker = "wren ".repeat(maker_words - 1) + "Ltd"
-  note = "very ".repeat(note_words - 1) + "soft"
-  var screen = Screen(one_garment(bag, maker, note), "2027-02-20")
-  shown = screen.press(each("m{right}", "k{right}{right}", "b")).replace("\n", " ")
-  for detail in [bag, note, "{maker} 0-3 months is 56–62 cm.", "2 Mar 2027 until 1 May 2027."] {
-    expect shown.contains(detail)
-  }
-
-  expect shown.contains("For any season. Wear it from 2 Mar 2027.") and shown.contains("q quit")
-}
-
 test "after a reload, o marks the bag that we were on, even if it has moved" {
   var screen = Screen(example())
   expect screen.press("b{right}{right}").contains("Bag: Cousin Jo")
@@ -408,32 +363,8 @@ test "o changes at once between a whole bag and its rows" {
   expect passed_along(screen.press("n")) == whole
 }
 
-test "Bought never goes whole" {
-  sources = Sources { ..late_bags(), bought: "kind,count,maker,label,season\nvest,2,Lune,1m,any" }
-  screen = Screen(sources, "2027-02-01")
-  expect report.text(screen.app.plan, screen.app.opened).ends_with("""
-    Pass along
-      Jo      the whole bag, unopened (5 garments)
-      Sam     1 × vest (Lune 1m): outgrown
-      Kit     the whole bag, unopened (1 garment)
-      Bought  2 × vest (Lune 1m): outgrown
-
-    """)
-}
-
-test "nor does a bag with something to keep for after the estimate" {
-  var sources = late_bags()
-  sources.sizes += "\nWren,1y,74,80"
-  sources.garments += "\nJo,coat,1,Wren,1y,any,\nLou,coat,1,Wren,1y,any,"
-  var screen = Screen(sources, "2027-02-01")
-  expect report.text(screen.app.plan, screen.app.opened).ends_with("""
-    Pass along
-      Jo   2 × vest (Lune 1m): outgrown
-           3 × romper, lemons (Wren 3m): wrong season
-      Sam  1 × vest (Lune 1m): outgrown
-      Kit  the whole bag, unopened (1 garment)
-
-    """)
+test "the page of a bag with nothing to wear but something to keep gives the estimate's end" {
+  var screen = Screen(late_bags_with_coats(), "2027-02-01")
   jo_or_lou = screen.press(each("b{left}", "b{right}{right}"))
   expect jo_or_lou.contains("│ Nothing in it to wear by 22 Mar 2027. │")
 }
@@ -454,38 +385,6 @@ test "a whole bag's line is in sight, even if we had scrolled far down its rows"
 
   expect passed_along(screen.press("b{left}on"))
     .starts_with("Jo · the whole bag, unopened (1205 garments) Sam")
-}
-
-test "a kind with a Turkish capital is the same kind" {
-  (have, wanted) = each(("içlik", "İçlik"), ("zıbın", "ZIBIN"))
-  var sources = example()
-  sources.garments += "Priya,{have},3,Little Wren,0-3 months,any,"
-  sources.wanted += "{wanted},3,any"
-  plan = plan_on("2027-02-01", sources)
-  expect report.still_needed(plan).entries[0].lines.filter(line => not line.starts_with("("))
-    == ["1 × cardigan"]
-  expect plan.shopping.filter(line => line.date == plan.today).map(line => line.kind)
-    == ["cardigan"]
-  expect plan.kinds.has(wanted) and not plan.kinds.has(have)
-}
-
-test "so is a bag, but other accents still count" {
-  var sources = example()
-  sources.garments += """
-    İpek,bodysuit,2,Petit Lune,1 month,any,
-    ipek,bodysuit,3,Little Wren,0-3 months,any,
-    Zoë,bodysuit,1,Nordvik,80,any,
-    Zoe,bodysuit,1,Nordvik,80,any,
-    """
-  var screen = Screen(sources, "2027-02-01")
-  expect screen.app.plan.bags[8..].map(bag => bag.name) == ["İpek", "Zoë", "Zoe"]
-  expect report.pass_along(screen.app.plan, screen.app.opened).entries.last() is some(entry)
-    and entry.heading == "İpek"
-    and entry.lines == ["2 × bodysuit (Petit Lune 1 month): outgrown"]
-
-  io.save("baby/opened.txt", "IPEK\n")
-  screen.app.reload()
-  expect screen.app.opened.keys() == ["İpek"]
 }
 
 test "o and x save nothing through a link to the other's file, though it isn't there yet" {

@@ -1,0 +1,53 @@
+// The details of the selected garment. browse.tests has the rows that each page gives the table.
+import system { FakeDisk }
+import ./fixtures { WordCount, three_bags }
+import ./lists { Sources }
+import ./screen { Screen, down, right }
+
+with Fs, Disk, FileInfo, FileControl = FakeDisk.new()
+
+fn one_garment(bag: Str, maker: Str, note: Str) -> Sources {
+  Sources {
+    ..three_bags(),
+    garments: "bag,kind,count,maker,label,season,note\n{bag},bib,1,{maker},0-3 months,any,{note}",
+    sizes: "maker,label,from,to\n{maker},0-3 months,56,62",
+  }
+}
+
+test "the selected garment is explained" {
+  var screen = Screen(three_bags(), "2027-02-20")
+  shown = screen.press("m{right}{down}")
+  expect shown.contains("Wren 3m is 56–62 cm. Fits from 2 Mar 2027 until 1 May 2027.")
+  expect shown.contains("For any season. Wear it from 2 Mar 2027.")
+}
+
+test "everyday names don't hide a garment's last fitting day, its bag or its note" {
+  (bag, note) = ("Grandma and Grandpa 2", "the striped one with yellow poppers")
+  var screen = Screen(one_garment(bag, "Marks and Spencer", note), "2027-02-20")
+  shown = screen.press("m{right}").replace("\n", " ")
+  expect shown.contains("until 1 May 2027.")
+  expect shown.contains(bag) and shown.contains(note)
+}
+
+test "a note of any length leaves room for the rest" {
+  var screen = Screen(one_garment("Ann", "Marks and Spencer", "soft ".repeat(500)), "2027-02-20")
+  shown = screen.press("m{right}").replace("\n", " ")
+  expect shown.contains("until 1 May 2027.") and shown.contains("1 × bib, soft")
+}
+
+test "all that's known of the selected garment can be read, on every page" (
+  bag_words: WordCount,
+  maker_words: WordCount,
+  note_words: WordCount,
+) {
+  bag = "gran ".repeat(bag_words - 1) + "Bea"
+  maker = "wren ".repeat(maker_words - 1) + "Ltd"
+  note = "very ".repeat(note_words - 1) + "soft"
+  var screen = Screen(one_garment(bag, maker, note), "2027-02-20")
+  shown = screen.press(each("m{right}", "k{right}{right}", "b")).replace("\n", " ")
+  for detail in [bag, note, "{maker} 0-3 months is 56–62 cm.", "2 Mar 2027 until 1 May 2027."] {
+    expect shown.contains(detail)
+  }
+
+  expect shown.contains("For any season. Wear it from 2 Mar 2027.") and shown.contains("q quit")
+}
