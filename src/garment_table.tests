@@ -1,6 +1,6 @@
 // The details of the selected garment. browse.tests has the rows that each page gives the table.
 import system { FakeDisk }
-import ./fixtures { WordCount, three_bags }
+import ./fixtures { WordCount, example, three_bags }
 import ./lists { Sources }
 import ./screen { Screen, down, right }
 
@@ -14,11 +14,36 @@ fn one_garment(bag: Str, maker: Str, note: Str) -> Sources {
   }
 }
 
+// The first two lines under the table.
+fn explained(shown: Str) -> List<Text> {
+  lines = shown.lines()
+  border = lines.find_last_where(line => line.starts_with("╰")) else panic("there's no table")
+  lines[border + 1..].first_items(2).map(line => "{line}")
+}
+
 test "the selected garment is explained" {
   var screen = Screen(three_bags(), "2027-02-20")
   shown = screen.press("m{right}{down}")
   expect shown.contains("Wren 3m is 56–62 cm. Fits from 2 Mar 2027 until 1 May 2027.")
   expect shown.contains("For any season. Wear it from 2 Mar 2027.")
+}
+
+test "an outgrown garment has no fitting dates, and is to be passed along" {
+  var screen = Screen(example())
+  expect explained(screen.press("b{down}{down}"))
+    == ["Petit Lune 1 month is up to 53 cm.", "For any season. Pass it along: it won't fit again."]
+}
+
+test "a garment that isn't outgrown when the estimate ends has no last fitting day" {
+  var screen = Screen(example())
+  expect explained(screen.press("b{right.repeat(6)}{down.repeat(3)}")) == [
+    "Nordvik 80 is 74–80 cm. Fits from 6 Nov 2027 onward.",
+    "For Dec–Feb. Wear it from 1 Dec 2027.",
+  ]
+  expect explained(screen.press(right)) == [
+    "Maple 24 months is 81.3–86.4 cm.",
+    "For Jun–Aug. Keep it: its turn may come after your estimate ends.",
+  ]
 }
 
 test "everyday names don't hide a garment's last fitting day, its bag or its note" {

@@ -1,4 +1,4 @@
-import ./fixtures { day, no_bags, three_bags }
+import ./fixtures { day, example, no_bags, three_bags }
 
 type File = garments | bought | sizes | growth | seasons | wanted
 
@@ -14,6 +14,10 @@ fn complaint(file: File, row: Str) -> Text {
     :wanted => sources.wanted += "\n{row}"
   }
 
+  first_mistake(sources)
+}
+
+fn first_mistake(sources: Sources) -> Text {
   _ = parse(sources) catch mistake { return mistake.text() }
   "none"
 }
@@ -271,6 +275,25 @@ test "a bag called Bought in garments.csv is the same bag, and keeps its spellin
   sources.bought = "kind,count,maker,label,season\nbib,1,Wren,3m,any"
   expect parse(sources).garments.map(one => one.bag)
     == ["Ann", "bought", "bought", "Ann", "Cy", "Cy", "bought"]
+}
+
+test "the first mistake is given, going through seasons, wanted, sizes, garments and growth" {
+  mended = each(0..5)
+  var sources = example()
+  if mended < 1 { sources.seasons += "wet,1,13" }
+  if mended < 2 { sources.wanted += "bib,lots,any" }
+  if mended < 3 { sources.sizes += "Oak,big,70,60" }
+  if mended < 4 { sources.garments += "Jo,bib,0,Nordvik,74,any," }
+  sources.growth += "soon,50"
+
+  places = [
+    "seasons.csv, line 8: ",
+    "wanted.csv, line 10: ",
+    "sizes.csv, line 20: ",
+    "garments.csv, line 41: ",
+    "growth.csv, line 9: ",
+  ]
+  expect first_mistake(sources).starts_with(places[mended])
 }
 
 test "bought.csv is read just after garments.csv" {

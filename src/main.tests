@@ -1,6 +1,8 @@
 // These tests run the real main on a fake terminal. Time is simulated, so waiting takes no time.
+import io
 import sockets { FakeSignals }
 import system { FakeEnv, FakeLog, FakeStdin, FakeStdout }
+import tasks
 import unix { FakeTerminal }
 import ./fixtures { disk_with, example, late_bags, three_bags, two_vests }
 import ./lists { Sources }
@@ -65,6 +67,29 @@ test "p prints a bag row by row once it's marked, and whole once it's unmarked" 
     """)
 }
 
+test "p prints the lists as they were last loaded, so an edit needs r first" {
+  run_as_written()
+  keys = each("p", "rp")
+  Fs.files = disk_with(example()).files
+  Env.arguments = ["baby", "--today", "2027-01-07"]
+  Stdin.after(2s, keys)
+  (exit_code, _) = tasks.all(
+    () => main(),
+    () => {
+      _ = tasks.sleep(1s)
+      io.append_lines("baby/wanted.csv", "bib,2,any\n")
+    },
+  )
+
+  expect exit_code == 0
+  if keys == "p" {
+    expect Stdout.out.ends_with(report.text(fixtures.plan_on("2027-01-07", example()), Set()))
+    expect not Stdout.out.contains("bib")
+  } else {
+    expect Stdout.out.contains("\n  Jan 2027  1 × cardigan\n            2 × bib\n")
+  }
+}
+
 test "--print needs no terminal" {
   Terminal.attached = false
   Env.arguments.push("--print")
@@ -75,6 +100,14 @@ test "a mistake in a list stops the program" {
   Fs.files["baby/wanted.csv"] = copy "kind,count,season\nhat,lots,any".bytes
   expect main() == 1 and Stdout.out.is_empty()
   expect Log.lines == [`nextbox: wanted.csv, line 2: "lots" isn't a whole number`]
+}
+
+test "a kind that's wanted twice, once with a Turkish capital, stops the program" {
+  wanted = example().wanted + "İçlik,3,any\niçlik,2,any\n"
+  Fs.files = disk_with(Sources { ..example(), wanted }).files
+  expect main() == 1 and Stdout.out.is_empty()
+  expect Log.lines
+    == [`nextbox: wanted.csv, line 11: "İçlik" already has a count for some of these months`]
 }
 
 test "so does a list that's missing" {

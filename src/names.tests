@@ -39,3 +39,17 @@ test "a bag with a Turkish capital is the same bag, but other accents still coun
   app.reload()
   expect app.opened.keys() == ["İpek"]
 }
+
+test "a straight and a curly apostrophe make two bags" {
+  var sources = example()
+  sources.garments += """
+    Jo's bag,bodysuit,2,Petit Lune,1 month,any,
+    Jo’s bag,bodysuit,3,Little Wren,0-3 months,any,
+    """
+  plan = plan_on("2027-01-07", sources)
+  expect plan.bags[8..].map(bag => bag.name) == ["Jo's bag", "Jo’s bag"]
+
+  printed = report.text(plan, Set())
+  expect printed.ends_with("\n  Jo's bag     the whole bag, unopened (2 garments)\n")
+  expect not printed.contains("Jo’s bag")
+}

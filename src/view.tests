@@ -6,9 +6,21 @@ import ./fixtures {
 }
 import ./model { Family, Model, Row, month_of }
 import ./lists { Sources }
+import ./report
 import ./screen { Screen, down, left, right, up }
 
 with Fs, Disk, FileInfo, FileControl = FakeDisk.new()
+
+// The lines of the table of garments, from the top.
+fn table_rows(shown: Str) -> List<Text> {
+  shown.lines().filter(line => line.contains(" × ")).map(line => "{line}")
+}
+
+// Each of `starts` is a row's garment and bag.
+fn expect_rows_start(rows: [Text], starts: [Str]) {
+  expect rows.size == starts.size
+  for position, start in starts { expect rows[position].starts_with("│ {start} ") }
+}
 
 test "the first screen has the three answers" {
   var screen = Screen(three_bags(), "2027-02-20")
@@ -35,6 +47,18 @@ test "a month shows what suits it, and what it's short of" {
   expect march.contains("4 × bodysuit, striped Bo ■■■····· from 2 Mar 2027")
 }
 
+test "a month's garments go by kind, and then as they're listed" {
+  var screen = Screen(example())
+  expect_rows_start(table_rows(screen.press("m{right.repeat(6)}")), [
+    "7 × bodysuit Marek",
+    "3 × sleepsuit Next door",
+    "2 × sleepsuit, foxes Marek",
+    "1 × sun hat, neck flap Marek",
+    "1 × swimsuit Next door",
+    "4 × trousers Marek",
+  ])
+}
+
 test "the months stop at both ends, and the chosen one is always in sight" {
   var screen = Screen(three_bags(), "2027-02-20")
   first = screen.press("m")
@@ -56,6 +80,16 @@ test "a kind shows its counts for each month, and its garments from every bag" {
   expect coats.contains("1 × coat, red Ann ···□□···· wrong season")
   expect coats.contains("1 × coat Cy ········· keep for later")
   expect coats.contains("For Dec–Feb. Pass it along: its fitting dates miss its season.")
+}
+
+test "a kind's garments go by the shortest length that they fit" {
+  var screen = Screen(example())
+  expect_rows_start(table_rows(screen.press("k"))[..4], [
+    "6 × bodysuit, white Priya",
+    "3 × bodysuit, wrap front Priya",
+    "2 × bodysuit Tom and Ana",
+    "5 × bodysuit, stripes Tom and Ana",
+  ])
 }
 
 test "a bag shows when it's needed and what's in it" {
@@ -102,6 +136,18 @@ test "opening a bag moves the plan on to the next, and can be undone" {
   expect screen.text().contains("Ann, needed now")
 }
 
+test "a renamed bag is unopened, and marking it keeps the line with its old name" {
+  var screen =
+    Screen(Sources { ..example(), garments: example().garments.replace("Priya,", "Priya S,") })
+  io.save("baby/opened.txt", "Priya\n")
+  screen.restart()
+  expect report.text(screen.app.plan, screen.app.opened)
+    .contains("\n  Priya S  needed now, for 6 × bodysuit, 5 × sleepsuit\n")
+
+  _ = screen.press("bo")
+  expect io.read_text("baby/opened.txt") == "Priya\nPriya S\n"
+}
+
 test "a mark that can't be saved isn't shown, and the next key clears the message" {
   Fs.free_bytes = 0
   var screen = Screen(three_bags(), "2027-02-20")
@@ -139,8 +185,7 @@ fn expect_garments(shown: Str, model: Model, rows: [Row], first: Size = 0) {
     "│ {row.description()} {row.piece.bag.typed} {timeline.join("")} {model.verdict(row)} │"
   })
 
-  listed = shown.lines().filter(line => line.contains(" × ")).map(line => "{line}")
-  expect listed.sorted() == expected.sorted()
+  expect table_rows(shown).sorted() == expected.sorted()
 }
 
 test "a month's page shows what the model works out" (family: Family, choice: u8) {
