@@ -1,16 +1,15 @@
 // The pages that go through the garments a group at a time.
 import unicode
 import extra/term_ui as ui
-import extra/tui { Run, Style }
+import extra/tui { Style }
 import ./app { App }
 import ./bags { Bag, Item }
 import ./garment_table
 import ./plan { MonthPlan }
 import ./styles
-import ./supply { Supply }
+import ./supply_grid
 import ./words
 
-const supply_width = 36
 const more_months = " …"
 
 pub fn month_page(edit app: App) {
@@ -25,96 +24,9 @@ pub fn month_page(edit app: App) {
   items = plan.items.filter(item => planned.month.is_suited_by(item.garment))
   ui.with_size((columns, rows) => {
     title = "What suits, of what's wanted, at {lengths}"
-    room = max(rows - garment_table.min_rows, 3)
-    ui.panel(title, height: :at_most(room), padding: (1, 0), () => {
-      per_row = max(columns / (supply_width + 4), 1)
-      supply_grid(supplies, per_row, width: max(columns - 4, 1), height: room - 2)
-    })
-
+    supply_grid.show(title, supplies, columns, max_height: rows - garment_table.min_rows)
     garments(edit app, items.sorted_by(item => item.garment.kind[..]), app.month)
   })
-}
-
-// The worst shortages come first, since the kinds stop at the first that can't be shown whole.
-// `width` and `height` are those of the panel's inside.
-fn supply_grid(supplies: [Supply], per_row: Size, width: Size, height: Size) {
-  ordered = supplies.sorted_by(supply => (-supply.shortage, supply.lean_day is none))
-  worst = ordered.first() else return ui.text("Nothing is wanted this month.", style: styles.muted)
-
-  cell_width = min(supply_width, width)
-  var shown = 0, rows_left = height
-  for row in ordered.chunks(per_row) {
-    cells = row.map(supply => Cell.new(supply, cell_width))
-    whole = cells.find_where(cell => not cell.fits(rows_left)) else cells.size
-    rows_left -= cell_row(cells[..whole])
-    shown += whole
-    if whole < cells.size { break }
-  }
-
-  if shown == 0 {
-    // The worst kind gets the whole panel, and if that isn't enough, it's cut between two lines.
-    var alone = Cell.new(worst, width)
-    if alone.fits(height) { shown = 1 }
-    alone.lines.truncate(alone.lines_that_fit(height))
-    _ = cell_row([alone])
-  }
-
-  // A panel ends in … once it has a line that there's no room for.
-  if shown < ordered.size {
-    for _ in 0..=height { ui.label(" ") }
-  }
-}
-
-// One kind on a month's page. It's wrapped here, since the widgets would cut a number to fit.
-data Cell { lines: List<Text>, width: Size, style: Style }
-
-// A number is never split, even if that makes its line too wide.
-fn Cell.new(supply: Supply, width: Size) -> Cell {
-  var lines =
-    tui.wrap([Run { text: supply.kind }], width).map(runs => runs.map(run => run.text).join(""))
-  for word in supply_counts(supply).words() {
-    longer = "{lines[lines.size - 1]} {word}"
-    if tui.display_width(longer) <= width {
-      lines[lines.size - 1] = longer
-    } else {
-      lines.push(word)
-    }
-  }
-
-  Cell { lines: lines.map(line => "{line.trim_end()}"), width, style: supply_style(supply) }
-}
-
-fn Cell.lines_that_fit(self, height: Size) -> Size {
-  min(@lines.find_where(line => tui.display_width(line) > @width) else @lines.size, height)
-}
-
-fn Cell.fits(self, height: Size) -> Bool { @lines_that_fit(height) == @lines.size }
-
-// Returns the row's height, which is fixed so that a full panel doesn't squeeze it.
-fn cell_row(cells: [Cell]) -> Size {
-  height = cells.map(cell => cell.lines.size).max() else 0
-  ui.row(height: :fixed(height), gap: 2, () => {
-    for cell in cells {
-      ui.text(cell.lines.join("\n"), style: cell.style, width: :fixed(cell.width))
-    }
-  })
-
-  height
-}
-
-fn supply_counts(supply: Supply) -> Text {
-  var text = "{supply.suitable}/{supply.wanted}"
-  if supply.shortage > 0 { text += ", need {supply.shortage}" }
-  if supply.lean_day is some(lean) {
-    text += " ({lean.count} on {words.day_and_month(lean.date)})"
-  }
-
-  text
-}
-
-fn supply_style(supply: Supply) -> Style {
-  if supply.shortage > 0 { return styles.short }
-  if supply.lean_day is none { styles.good } else { styles.caution }
 }
 
 pub fn kind_page(edit app: App) {
@@ -148,7 +60,7 @@ fn kind_counts(months: [MonthPlan], kind: Size) {
           ui.label(name, style: styles.heading, align: :right)
           ui.label("{supply.wanted}", align: :right)
           ui.label("{supply.suitable}", align: :right)
-          ui.label("{supply.shortage}", style: supply_style(supply), align: :right)
+          ui.label("{supply.shortage}", style: styles.of_supply(supply), align: :right)
         })
       }
 

@@ -1,6 +1,6 @@
-// The details of the selected garment. browse.tests has the rows that each page gives the table.
+// The selected garment's details, and a narrow table. Each page's rows are tested with that page.
 import system { FakeDisk }
-import ./fixtures { WordCount, example, three_bags }
+import ./fixtures { WordCount, example, no_bags, three_bags }
 import ./lists { Sources }
 import ./screen { Screen, down, right }
 
@@ -75,4 +75,14 @@ test "all that's known of the selected garment can be read, on every page" (
   }
 
   expect shown.contains("For any season. Wear it from 2 Mar 2027.") and shown.contains("q quit")
+}
+
+test "at any width, the table has all of a garment's count or none of it" {
+  var sources = Sources { ..no_bags(), growth: example().growth }
+  sources.wanted += "\nA,1,any"
+  sources.garments += "\nJo,A,8888,Lune,3m,any"
+  var screen = Screen(sources, size: (each(1..=80), 24))
+  shown = screen.press("m")
+  row = shown.lines().first_where(line => line.contains("■·") or line.contains("■■")) else return
+  expect row.count("8") == 0 or row.contains("8888 ")
 }

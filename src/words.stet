@@ -4,7 +4,7 @@ import ./garment { Advice, Garment }
 import ./length { Length, in_cm }
 import ./season { Season }
 import ./shopping { Line, Purchase }
-import ./supply { LeanDay }
+import ./supply { LeanDay, Supply }
 
 pub fn short_month(month: time.Month) -> Text { time.month_names[month - 1].first_bytes(3) }
 
@@ -69,6 +69,15 @@ pub fn verdict(advice: Advice, today: Date) -> Text {
     :outgrown => "outgrown"
     :out_of_season => "wrong season"
   }
+}
+
+// For example, "1/2, need 1 (0 on 7 Jan)".
+pub fn counts(supply: Supply) -> Text {
+  var text = "{supply.suitable}/{supply.wanted}"
+  if supply.shortage > 0 { text += ", need {supply.shortage}" }
+  if supply.lean_day is some(lean) { text += " ({lean.count} on {day_and_month(lean.date)})" }
+
+  text
 }
 
 pub fn warning(kind: Str, lean: LeanDay) -> Text {

@@ -1,28 +1,29 @@
-// How a month's page fits its counts on the screen. view.tests has what the pages say.
-import ./fixtures { disk_with, example }
+// How a month's page fits its counts on the screen.
+import system { FakeDisk }
+import unicode
+import ./fixtures { example }
 import ./garment { Count }
 import ./lists { Sources }
 import ./screen { Screen }
 
-with Fs, Disk, FileInfo, FileControl = disk_with(example())
-
-// The lines of January's page.
-fn january(sources: Sources, columns: Int = 80, rows: Int = 24) -> List<Text> {
-  var screen = Screen(sources, size: (columns, rows))
-  screen.app.go_to(:months)
-  screen.frame().text().lines().map(line => "{line}")
-}
+with Fs, Disk, FileInfo, FileControl = FakeDisk.new()
 
 // What's inside the page's first panel, and whether its lower border has a ….
 data Panel { lines: List<Text>, has_more: Bool }
 
-fn Panel.of(screen: [Text]) -> Panel {
+fn Panel.of(screen: [Str]) -> Panel {
   top = screen.find_where(line => line.starts_with("╭")) else panic("there's no panel")
   bottom = screen.find_where(line => line.starts_with("╰")) else panic("it has no end")
   lines = screen[top + 1..bottom].map(line => "{line.trim_prefix("│").trim_suffix("│")}")
 
   // One in place of the corner is the screen's own, when there's no room for the garments.
   Panel { lines, has_more: screen[bottom].trim_suffix("…").contains("…") }
+}
+
+fn Panel.in_january(sources: Sources, columns: Int = 80, rows: Int = 24) -> Panel {
+  var screen = Screen(sources, size: (columns, rows))
+  screen.app.go_to(:months)
+  Panel.of(screen.frame().text().lines())
 }
 
 // The text of each column, read downward. Columns are at least two spaces apart.
@@ -47,7 +48,7 @@ test "a kind that takes two lines keeps its shortage and its warning in a full p
   sources.wanted += "short-sleeved bodysuit,12,any\n"
     + others.map(kind => "{kind},1,any\n").join("")
 
-  panel = Panel.of(january(sources))
+  panel = Panel.in_january(sources)
   expect panel.columns()[0].starts_with("short-sleeved bodysuit 2/12, need 10 (0 on 24 Jan) ")
   shown = panel.columns().join("")
   expect shown.contains("cardigan 1/2, need 1 (0 on 7 Jan) ")
@@ -105,7 +106,7 @@ fn in_full(stocks: [Stock]) -> List<Text> {
 fn unspaced(text: Str) -> Text { text.replace(" ", "") }
 
 fn expect_whole_or_left_out(stocks: [Stock], columns: Int, rows: Int) {
-  panel = Panel.of(january(lists_of(stocks), columns, rows))
+  panel = Panel.in_january(lists_of(stocks), columns, rows)
   kinds = in_full(stocks)
   for word in panel.lines.join(" ").words() {
     if word.bytes.any(byte => byte.is_digit()) { expect kinds.any(kind => kind.words().has(word)) }
@@ -153,17 +154,11 @@ test "and wherever a line ends among the largest counts" {
 
 test "there's room for 14 kinds of a line each" {
   count = each(14, 15)
-  panel = Panel.of(january(lists_of(List.filled(count, Stock {}))))
+  panel = Panel.in_january(lists_of(List.filled(count, Stock {})))
   expect panel.columns().join("").count("need 1") == 14 and panel.has_more == (count > 14)
 }
 
 test "a kind that's too long for one column isn't cut if the panel's width is enough" {
   stocks = [Stock { words: 12, letters: 30, wanted: 10 }]
-  expect Panel.of(january(lists_of(stocks))).columns() == ["{in_full(stocks)[0]} "]
-}
-
-test "at any width, the table has all of a garment's count or none of it" {
-  screen = january(lists_of([Stock { have: 8888 }]), each(1..=80))
-  row = screen.first_where(line => line.contains("■·") or line.contains("■■")) else return
-  expect row.count("8") == 0 or row.contains("8888 ")
+  expect Panel.in_january(lists_of(stocks)).columns() == ["{in_full(stocks)[0]} "]
 }
