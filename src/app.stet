@@ -3,6 +3,7 @@ import io
 import ./bags { Opening }
 import ./folder { Folder }
 import ./names
+import ./notice { Notice, Reload }
 import ./plan { Plan }
 import ./shopping
 import ./words
@@ -15,8 +16,6 @@ pub table Page | key: Char | title: Str {
   shopping     | 's'       | "Shopping"
 }
 
-const already_ticked = "Already ticked. Choose the next line with ↑ or ↓."
-
 pub data App {
   folder: Folder,
   plan: Frozen<Plan>,  // shared, since the App is copied for each key
@@ -26,7 +25,7 @@ pub data App {
   kind: Size = 0,
   bag: Size = 0,
   row: Size = 0,                  // the selected garment or line on this page
-  notice: Text? = none,           // shown until the next key
+  notice: Notice? = none,         // shown until the next key
   has_just_ticked: Bool = false,  // so the selected line isn't one that the parents chose
   prints_on_exit: Bool = false,
 }
@@ -52,13 +51,13 @@ pub fn App.toggle_opened(edit self) {
 
   name = @plan.bags[@bag].name
   if bags.is_bought(name) {
-    @notice = "{name} is always opened."
+    @notice = :always_opened(name)
     return
   }
 
   is_opened = not @opened.has(name)
   @folder.mark(name, is_opened) catch e {
-    @notice = "Not saved: {e}"
+    @notice = :not_saved("{e}")
     return
   }
 
@@ -68,7 +67,7 @@ pub fn App.toggle_opened(edit self) {
 // Selects a line of the shopping list, which can then be ticked.
 pub fn App.choose_line(edit self, row: Size) {
   (@row, @has_just_ticked) = (row, false)
-  if @notice == already_ticked { @notice = none }
+  if @notice == :already_ticked { @notice = none }
 }
 
 // Saves the selected line of the shopping list as bought, and reloads.
@@ -81,20 +80,20 @@ pub fn App.tick(edit self) {
   }
 
   // The plan stays as it is unless the tick has been saved.
-  claim before App.reload(_) { Folder.tick returned _ }
+  claim before App.load_again(_) { Folder.tick returned _ }
 
   // Of ticks in a row, none follows one that was saved. One that wasn't can be tried again.
   claim if old @has_just_ticked { Folder.tick never called }
   claim @has_just_ticked == (old @has_just_ticked or Folder.tick returned _)
 
   if @has_just_ticked {
-    @notice = already_ticked
+    @notice = :already_ticked
     return
   }
 
   line = @plan.shopping.get(@row) else return
   purchase = line.purchase else {
-    @notice = "Add a size to sizes.csv that fits these days, and then press r."
+    @notice = :no_size
     return
   }
 
@@ -102,39 +101,27 @@ pub fn App.tick(edit self) {
     // A disk can fail once the row is in the file. Taking it out again could lose the other
     // parent's tick of the same line.
     is_in_doubt = e is io.Error { reason: :other, .. }
-    advice = if is_in_doubt {
-      ". It may have got through, so press r before you try again."
-    } else {
-      ""
-    }
-
-    @notice = "Not saved: {e}{advice}"
+    @notice = if is_in_doubt { :maybe_saved("{e}") } else { :not_saved("{e}") }
     return
   }
 
-  bought = "Bought {words.purchase(line.kind, purchase)}."
-  @reload()
+  reload = @load_again()
   @has_just_ticked = true
-  @notice = @notice.map(outcome => "{bought} {outcome}")
+  @notice = :bought(line.kind, purchase, reload)
 }
 
+pub fn App.reload(edit self) { @notice = :reload(@load_again()) }
+
 // Reads the lists and the date again. If a list has a mistake, the plan stays as it was.
-pub fn App.reload(edit self) {
+fn App.load_again(edit self) -> Reload {
   // So long as the chosen bag is still listed, it's still the one that would be marked.
   claim if (old self).plan.bags.get(old @bag) is some(chosen)
       and @plan.bags.any(bag => names.key(bag.name) == names.key(chosen.name)) {
     @bag < @plan.bags.size and names.key(@plan.bags[@bag].name) == names.key(chosen.name)
   }
 
-  fresh = App.load(@folder) catch e {
-    @notice = "Not reloaded: {e}"
-    return
-  }
-
-  var notice = "Reloaded."
-  if @chosen(@page) is some(name) and @find_again(@page, fresh.plan) is none {
-    notice += " {name} is gone."
-  }
+  fresh = App.load(@folder) catch e { return :refused("{e}") }
+  gone = if @find_again(@page, fresh.plan) is none { @chosen(@page) } else { none }
 
   // A choice that's gone falls back to the first.
   self = App {
@@ -143,8 +130,9 @@ pub fn App.reload(edit self) {
     month: @find_again(:months, fresh.plan) else 0,
     kind: @find_again(:kinds, fresh.plan) else 0,
     bag: @find_again(:bags, fresh.plan) else 0,
-    notice,
   }
+
+  :done(gone)
 }
 
 // The name of what's chosen on a page, if it has anything to choose from.

@@ -64,7 +64,7 @@ test "however the lists and the date change, a reload keeps each choice that's s
     else => ""
   }
 
-  expect app.notice == "Reloaded.{gone}"
+  expect app.notice?.text() == "Reloaded.{gone}"
   if bag is some(name) and bag_now is not none {
     app.toggle_opened()
     expect app.folder.read_opened(loaded.plan).keys() == [name.typed]
@@ -90,7 +90,7 @@ test "once every line is ticked, in any order, only days that no size fits are s
     line = lines[choices[ticks % 4] % lines.size]
     app.choose_line(app.plan.shopping.find(line) else panic("it's there"))
     app.tick()
-    expect app.notice is some(notice) and notice.starts_with("Bought ")
+    expect app.notice?.text() is some(notice) and notice.starts_with("Bought ")
     ticks += 1
     expect ticks <= listed
   }
@@ -110,7 +110,7 @@ test "on a failing disk, the notice never misleads about whether a tick was save
   var app = App { ..App.load(baby_folder()), page: :shopping }
   simulate(() => app.tick())
 
-  notice = app.notice else panic("a tick always says something")
+  notice = app.notice?.text() else panic("a tick always says something")
   is_saved = (Fs.files.get("baby/bought.csv") else []).contains("bodysuit,1,Lune,3m,any")
   if notice.starts_with("Bought ") {
     expect is_saved
@@ -126,7 +126,7 @@ test "on a failing disk, nothing is saved after a tick that's shown as saved" {
   simulate(() => app.tick())
 
   // That includes a tick whose reload failed, which leaves its own line selected.
-  if app.notice is some(notice) and notice.starts_with("Bought ") {
+  if app.notice?.text() is some(notice) and notice.starts_with("Bought ") {
     files = copy Fs.files
     app.tick()
     expect Fs.files == files

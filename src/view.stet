@@ -63,7 +63,7 @@ fn footer(edit app: App) {
 
   if ui.is_pressed(:char('q')) { ui.quit() }
   ui.column(padding: (1, 0), () => {
-    if app.notice is some(notice) { return ui.text(notice, style: styles.caution) }
+    if app.notice is some(notice) { return ui.text(notice.text(), style: styles.caution) }
     ui.label("{page_keys(app.page)}  r reload  p print and quit  q quit", style: styles.muted)
   })
 }
