@@ -5,4 +5,5 @@ limits src/main.stet
   may edit $1/opened.txt, $1/bought.csv
   may read $1, /etc/localtime, /usr/share/zoneinfo
   only src/folder may use files
+  only src/keyboard may use extra/term_ui.is_pressed
   only src/names may use unicode.name_key

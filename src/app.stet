@@ -66,7 +66,13 @@ pub fn App.toggle_opened(edit self) {
 
 // Selects a line of the shopping list, which can then be ticked.
 pub fn App.choose_line(edit self, row: Size) {
-  (@row, @has_just_ticked) = (row, false)
+  @row = row
+  @allow_tick()
+}
+
+// Only a saved tick sets `has_just_ticked`, and only this clears it.
+pub fn App.allow_tick(edit self) {
+  @has_just_ticked = false
   if @notice == :already_ticked { @notice = none }
 }
 
@@ -105,8 +111,8 @@ pub fn App.tick(edit self) {
     return
   }
 
-  reload = @load_again()
   @has_just_ticked = true
+  reload = @load_again()
   @notice = :bought(line.kind, purchase, reload)
 }
 
@@ -125,11 +131,13 @@ fn App.load_again(edit self) -> Reload {
 
   // A choice that's gone falls back to the first.
   self = App {
-    ..fresh,
-    page: @page,
+    ..self,
+    plan: fresh.plan,
+    opened: fresh.opened,
     month: @find_again(:months, fresh.plan) else 0,
     kind: @find_again(:kinds, fresh.plan) else 0,
     bag: @find_again(:bags, fresh.plan) else 0,
+    row: 0,
   }
 
   :done(gone)

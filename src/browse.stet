@@ -5,6 +5,7 @@ import extra/tui { Style }
 import ./app { App }
 import ./bags { Bag, Item }
 import ./garment_table
+import ./keyboard
 import ./plan { MonthPlan }
 import ./styles
 import ./supply_grid
@@ -74,7 +75,7 @@ pub fn bag_page(edit app: App) {
   if plan.bags.is_empty() { return nothing_listed() }
   names = plan.bags.map(bag => if app.opened.has(bag.name) { "✓ {bag.name}" } else { bag.name })
   if chooser(names, edit app.bag) { app.row = 0 }
-  if ui.is_pressed(:char('o')) { app.toggle_opened() }
+  if keyboard.is_pressed(:mark) { app.toggle_opened() }
 
   bag = plan.bags[app.bag]
   ui.panel(bag.name, padding: (1, 0), () => {
@@ -127,8 +128,8 @@ fn garments(edit app: App, items: [Item], first_month: Size) {
 // A strip of names that Left and Right move along. Returns true if the choice changed.
 fn chooser(names: [Text], edit chosen: Size) -> Bool {
   before = copy chosen
-  if ui.is_pressed(:left) and chosen > 0 { chosen -= 1 }
-  if ui.is_pressed(:right) and chosen + 1 < names.size { chosen += 1 }
+  if keyboard.is_pressed(:previous) and chosen > 0 { chosen -= 1 }
+  if keyboard.is_pressed(:next) and chosen + 1 < names.size { chosen += 1 }
 
   ui.with_size(height: :fixed(1), (columns, _) => ui.row(padding: (1, 0), () => {
     (first, end) = strip_page(names, chosen, columns - 4)

@@ -1,12 +1,21 @@
 // The page that lists what to buy.
 import extra/term_ui as ui
+import extra/tui { Event }
 import ./app { App }
+import ./keyboard { Command }
 import ./report
 import ./styles
 import ./words
 
 pub fn show(edit app: App) {
-  if ui.is_pressed(:char('x')) { app.tick() }
+  if app.has_just_ticked {
+    ui.intercept_keys(event => {
+      if allows_another_tick(event) { app.allow_tick() }
+      false
+    })
+  }
+
+  if keyboard.is_pressed(:tick) { app.tick() }
 
   plan = copy app.plan
   lines = plan.shopping
@@ -37,4 +46,9 @@ pub fn show(edit app: App) {
   if lines.get(app.row) is some(line) {
     ui.column(padding: (1, 0), () => ui.label("Needed {words.starting(line.date, plan.today)}."))
   }
+}
+
+// Each of the program's keys does but x, even one that has nothing to do on this page.
+fn allows_another_tick(event: Event) -> Bool {
+  event is :key(key, :plain) and keyboard.is_used(key) and key != Command.tick.key
 }

@@ -1,8 +1,9 @@
 // What the screen shows, and what each key does.
 import extra/term_ui as ui
-import extra/tui { Key, Run }
+import extra/tui { Run }
 import ./app { App, Page }
 import ./browse
+import ./keyboard
 import ./length
 import ./plan { Plan }
 import ./report { Section }
@@ -11,9 +12,8 @@ import ./styles
 import ./words
 
 pub fn show(edit app: App) {
-  ui.intercept_keys(event => {
+  ui.intercept_keys(_ => {
     app.notice = none
-    if event is :key(key, :plain) and allows_another_tick(key) { app.has_just_ticked = false }
     false
   })
 
@@ -35,19 +35,10 @@ pub fn show(edit app: App) {
   footer(edit app)
 }
 
-// Each of the program's keys does but x, even where it has nothing else to do. A stray key doesn't.
-fn allows_another_tick(key: Key) -> Bool {
-  match key {
-    :char(letter) => letter is 'o' | 'r' | 'p' | 'q' or Page.all.any(page => page.key == letter)
-    :up | :down | :left | :right | :home | :end | :page_up | :page_down => true
-    else => false
-  }
-}
-
 fn page_tabs(edit app: App) {
   ui.row(gap: 3, padding: (1, 0), () => {
     for page in Page.all {
-      if ui.is_pressed(:char(page.key)) { app.go_to(page) }
+      if keyboard.asks_for(page) { app.go_to(page) }
       style = if page == app.page { styles.current_page } else { styles.muted }
       ui.label("[{page.key}] {page.title}", style: style)
     }
@@ -55,13 +46,13 @@ fn page_tabs(edit app: App) {
 }
 
 fn footer(edit app: App) {
-  if ui.is_pressed(:char('r')) { app.reload() }
-  if ui.is_pressed(:char('p')) {
+  if keyboard.is_pressed(:reload) { app.reload() }
+  if keyboard.is_pressed(:print) {
     app.prints_on_exit = true
     ui.quit()
   }
 
-  if ui.is_pressed(:char('q')) { ui.quit() }
+  if keyboard.is_pressed(:quit) { ui.quit() }
   ui.column(padding: (1, 0), () => {
     if app.notice is some(notice) { return ui.text(notice.text(), style: styles.caution) }
     ui.label("{page_keys(app.page)}  r reload  p print and quit  q quit", style: styles.muted)
@@ -98,8 +89,8 @@ fn plan_page(app: App) {
     section_panel(spare)
   })
 
-  if ui.is_pressed(:left) { ui.focus(needed.title) }
-  if ui.is_pressed(:right) { ui.focus(spare.title) }
+  if keyboard.is_pressed(:previous) { ui.focus(needed.title) }
+  if keyboard.is_pressed(:next) { ui.focus(spare.title) }
 }
 
 fn section_panel(section: Section) {
