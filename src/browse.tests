@@ -182,7 +182,7 @@ test "the largest counts are shown whole, and apart" {
   expect shown.contains("Wanted 9999 9999 9999 ") and shown.contains("Suitable 19998 19998 0 ")
 }
 
-test "so does a kind's page" (family: Family) {
+test "a kind's page shows what the model works out" (family: Family) {
   model = family.model()
   var screen = Screen.of_family(family, room_for(family))
   for position, kind in model.kinds() {
@@ -208,7 +208,7 @@ test "a bag shows when it's needed and what's in it" {
   expect cy.contains("1 to wear, 1 to keep for later, 0 to pass along.")
 }
 
-test "a whole bag's page says so, over its counts and its garments" {
+test "a bag's page says when it goes whole, over its counts and its garments" {
   var screen = Screen(late_bags(), "2027-02-01")
   expect screen.press("b").contains("│ Open this one next. It's needed now. │")
 
@@ -225,7 +225,7 @@ test "the page of a bag with nothing to wear but something to keep gives the est
   expect jo_or_lou.contains("│ Nothing in it to wear by 22 Mar 2027. │")
 }
 
-test "so does a bag's page" (family: Family) {
+test "a bag's page shows what the model works out" (family: Family) {
   model = family.model()
   var screen = Screen.of_family(family, room_for(family))
   for position, bag in model.bags() {
@@ -324,7 +324,7 @@ test "a timeline that stops before the plan does ends in …" {
   expect timeline_heading(screen.press(keys)) == heading
 }
 
-test "so do a kind's counts" {
+test "a kind's counts end in … if they stop before the plan does" {
   var screen = Screen(example())
   expect counted_months(screen.press("k")) == "{year} Jan Feb"
   io.append_lines("baby/growth.csv", "2028-12-10,87\n")
@@ -340,6 +340,6 @@ test "at any width, each row of months ends in … exactly when the plan has lat
   expect_later_months_marked(months, choice % months, columns, is_crowded)
 }
 
-test "that holds where the months only just fit, and where they only just don't" {
+test "months that only just fit have no …, and those that only just don't have one" {
   expect_later_months_marked(each(12, 13, 17, 18, 22, 23), 0, each(80, 81, 82, 83, 99, 100), false)
 }

@@ -40,7 +40,7 @@ test "marking a bag leaves the lists alone" {
     and before.all((name, bytes) => Fs.files.get(name) == bytes)
 }
 
-test "even if opened.txt is a link to one of them" {
+test "a mark is refused if opened.txt is a link to a list" {
   file_details.make_symlink("garments.csv", "baby/opened.txt")
   expect baby_folder().mark("Ann", true) fails Mistake {
     file: "opened.txt",
@@ -89,7 +89,7 @@ test "bags that are marked at the same time are all kept" {
   expect opened() == ["Ann", "Bo", "Cy"]
 }
 
-test "on a failing disk, each of those marks that succeeded is kept" {
+test "of marks made at once on a failing disk, each that succeeded is kept" {
   simulate(() => {
     saved = tasks.map(["Ann", "Bo", "Cy"], bag => {
       baby_folder().mark(bag, true) catch _ { return "" }
@@ -126,7 +126,7 @@ test "any bag that can be listed can be marked, and unmarked unless it's Bought"
   expect_mark_reads_back(name)
 }
 
-test "so can one with accents, or with a byte-order mark from a pasted file" {
+test "a bag with accents, or with a pasted byte-order mark, can be marked and unmarked" {
   expect_mark_reads_back(each("Zoë", "ZOE\u{308}", "\u{feff}Ann"))
 }
 
@@ -250,7 +250,7 @@ test "nothing is ticked while any file has a mistake" {
   expect Fs.files == before
 }
 
-test "nor if the row would be a mistake in the lists as they now are" {
+test "nothing is ticked if its row would be a mistake in the lists as they now are" {
   (before, after) = each(("3m", "3 months"), ("winter", "cold"), ("oat,", "oats,"))
   for path in Fs.files.keys() { Fs.files[path] = Fs.files[path].replace(before, after) }
   files = copy Fs.files
@@ -305,7 +305,7 @@ test "a mark doesn't make a list that has gone missing, through a link" {
   expect Fs.files == before
 }
 
-test "each may be a link to a file of its own, which needn't be there yet" {
+test "opened.txt and bought.csv may each link to a file of its own, which needn't be there yet" {
   io.make_folders("baby/old")
   link("opened.txt", to: "old/bought.csv")
   link("bought.csv", to: "ours.csv")
@@ -320,7 +320,7 @@ test "ticks that are made at the same time are all kept" {
   expect ticked().sorted() == [1, 2, 3]
 }
 
-test "on a failing disk, each of those ticks that succeeded is kept once, even if the power fails" {
+test "of ticks made at once, each that succeeded is kept once, though the disk or the power fails" {
   var saved = List<Int>()
   simulate(() => {
     saved = tasks.map([1, 2, 3], count => {

@@ -152,7 +152,9 @@ test "wherever a length is typed, it has the unit that it's given, or is 40 cm o
   expect_no_guess(hundredths)
 }
 
-test "that holds at the limits" { expect_no_guess(each(1, 3999, 4000)) }
+test "a length needs a unit at 0.01 and at 39.99, but not at 40" {
+  expect_no_guess(each(1, 3999, 4000))
+}
 
 fn expect_blank_only_if_first(hundredths: Hundredths) {
   (unit, exact) = each(("cm", hundredths * 100), ("in", hundredths * 254))
@@ -169,7 +171,7 @@ test "a blank from is accepted exactly up to 62 cm" (hundredths: Hundredths) {
   expect_blank_only_if_first(hundredths)
 }
 
-test "that holds on both sides of 62 cm, in either unit" {
+test "a blank from is accepted up to 62 cm and refused just above it, in either unit" {
   expect_blank_only_if_first(each(2440, 2441, 6200, 6201))
 }
 
@@ -239,7 +241,7 @@ test "the first kind that's an earlier one's plural or singular is blamed, and n
   expect_first_pair_blamed(kinds, wanted % (min(kinds.size, 12) + 1))
 }
 
-test "that holds of any two endings, in either list or one in each" {
+test "kinds with any two endings are refused just if one is a plural of the other, in either list" {
   kinds = [
     Kind { stem: :cap, ending: each(Ending.all) },
     Kind { stem: :capitals, ending: each(Ending.all) },

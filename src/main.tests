@@ -36,7 +36,7 @@ test "the terminal is put back after SIGTERM" {
   expect Terminal.mode is :normal and Signals.exit_signal == :term
 }
 
-test "it says so if there's no terminal" {
+test "with no terminal, the program stops and says why" {
   Terminal.attached = false
   expect main() == 1 and Log.lines.any(line => line.contains("can't use the terminal"))
 }
@@ -110,13 +110,13 @@ test "a kind that's wanted twice, once with a Turkish capital, stops the program
     == [`nextbox: wanted.csv, line 11: "İçlik" already has a count for some of these months`]
 }
 
-test "so does a list that's missing" {
+test "a missing list stops the program" {
   _ = Fs.files.swap_remove("baby/sizes.csv")
   expect main() == 1
   expect Log.lines == [`nextbox: "baby/sizes.csv": no such file or folder`]
 }
 
-test "so does a file that's saved as Latin-1, with its line" {
+test "a file that's saved as Latin-1 stops the program, which gives the line" {
   file = each(
     "garments.csv",
     "sizes.csv",
@@ -131,7 +131,7 @@ test "so does a file that's saved as Latin-1, with its line" {
   expect Log.lines == ["nextbox: {file}, line 2: it isn't UTF-8, so save the file as UTF-8"]
 }
 
-test "so does an opened.txt whose lines end in CR alone" {
+test "an opened.txt whose lines end in CR alone stops the program" {
   Fs.files["baby/opened.txt"] = copy "Jo\rSam\r".bytes
   expect main() == 1 and Stdout.out.is_empty()
   expect Log.lines == ["nextbox: opened.txt, line 1: a CR isn't followed by an LF"]
@@ -199,7 +199,7 @@ test "a size in inches that has no unit is refused, and isn't passed along" {
   )
 }
 
-test "so is a baby's length in inches that has no unit" {
+test "a baby's length in inches that has no unit is refused" {
   expect_refused(
     OneBag { growth: "2027-01-01,22\n2027-02-28,60" },
     `growth.csv, line 2: "22" needs a unit, so add "in" or "cm"`,
@@ -225,7 +225,7 @@ test "a kind that's wanted in the plural is refused, and isn't short" {
   )
 }
 
-test "so is a kind that garments.csv has both ways" {
+test "a kind that garments.csv has in both the singular and the plural is refused" {
   garments = OneBag {}.garments + "\nJo,dress,1,Maple,3m,any,\nJo,dresses,2,Maple,3m,any,"
   expect_refused(
     OneBag { garments },

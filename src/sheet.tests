@@ -41,7 +41,7 @@ test "a quote that's left open can't swallow a row, and is blamed on its own lin
   expect complaint("name,note,age\nRex,\"open{rest}") == "pets.csv, line 2: {open_quote}"
 }
 
-test "nor can one in the headings" {
+test "a quote that's left open in the headings can't swallow a row" {
   expect complaint("name,\"note\nTom,ears 2\"") == "pets.csv, line 1: {open_quote}"
 }
 
@@ -87,7 +87,7 @@ test "the headings alone decide the separator" {
     == [2, 3]
 }
 
-test "even if the first heading runs over two lines" {
+test "the separator is found even if the first heading runs over two lines" {
   expect pets("\"tag\nnumber\";name;note\n7;Rex;shy") == [("Rex", "shy")]
 }
 
@@ -181,6 +181,6 @@ test "an added row reads back, however a spreadsheet has saved the file" (
   expect_added_row_reads_back(typing.map(stroke => stroke.typed).join(""), order)
 }
 
-test "whatever its cells hold" (typed: Text, order: u8) {
+test "an added row reads back, whatever its cells hold" (typed: Text, order: u8) {
   expect_added_row_reads_back(typed, order)
 }

@@ -25,7 +25,7 @@ test "days that no size fits get a line of their own" {
   ]
 }
 
-test "a month when the kind isn't wanted breaks such a run" {
+test "a month when the kind isn't wanted breaks a run of days that no size fits" {
   sources = Sources {
     ..with_sizes(""),
     seasons: "season,from,to\nJan,1,1\nFeb,2,2\nMar,3,3",
@@ -42,7 +42,7 @@ test "of sizes that last as long, the first listed is bought, and more when more
   expect lines(sources)[1..] == ["2027-02-01 vest: 4 Wren 3m, 30"]
 }
 
-test "an equal that's listed first takes over once it fits" {
+test "of sizes that last as long, the first listed takes over once it fits" {
   sources = Sources {
     ..with_sizes("Oak,62,60,62\nWren,3m,50,62"),
     wanted: "kind,count,season\nvest,3,winter\nvest,4,spring",

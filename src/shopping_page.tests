@@ -244,14 +244,14 @@ test "whatever is pressed, x saves the selected line, and just once for each cho
   expect_only_chosen_lines_saved(attempts)
 }
 
-test "that holds of each thing that can follow a tick" {
+test "after a tick, x works again only once a line is chosen or another of our keys is pressed" {
   expect_only_chosen_lines_saved([
     Attempt { after: :nothing },
     Attempt { after: each(Between.all) },
   ])
 }
 
-test "the wheel chooses a line too" {
+test "after a tick, choosing a line with the wheel lets x work again" {
   var screen = Screen(example())
   expect screen.press("s{down.repeat(6)}x\x1b[<65;9;5Mxx").ends_with(ticked_notice)
   expect io.read_text("baby/bought.csv").lines().size == 3

@@ -141,13 +141,13 @@ test "at any size, the worst kinds are shown whole, and … stands for the rest"
   expect_whole_or_left_out(stocks, 80, 24)
 }
 
-test "that holds wherever a kind of two lines comes in a full panel" {
+test "a kind of two lines is shown whole or left out, wherever it comes in a full panel" {
   var stocks = List.filled_by(each(13, 14, 15), position => Stock { wanted: 30 - position })
   stocks[each(0..stocks.size)].words = 12
   expect_whole_or_left_out(stocks, 80, 24)
 }
 
-test "and wherever a line ends among the largest counts" {
+test "the largest counts are shown whole or left out, wherever a line ends among them" {
   stock = Stock { words: 3, have: 1234, wanted: 9999, lasts: false }
   expect_whole_or_left_out([stock, stock], each(6..=45), each(14, 19, 40))
 }

@@ -1,9 +1,9 @@
 // The Next page, and what all the pages share.
 import io
 import system { FakeDisk }
-import ./fixtures { date, example, late_bags, no_bags, plan_on, three_bags }
+import ./fixtures { example, late_bags, no_bags, plan_on, three_bags }
 import ./model { Family }
-import ./screen { Screen, down, left, right, up }
+import ./screen { Screen, down, left, right }
 
 with Fs, Disk, FileInfo, FileControl = FakeDisk.new()
 
