@@ -5,16 +5,11 @@ import system
 import time { Date }
 import zone
 import ./bags
+import ./folder_files { File }
 import ./lists { Sources }
 import ./names
 import ./plan { Plan }
-import ./sheet { Mistake }
 import ./shopping { Purchase }
-
-const all_files: List<Str> = [
-  "garments.csv", "sizes.csv", "growth.csv", "seasons.csv", "wanted.csv", "opened.txt",
-  "bought.csv",
-]
 
 // `fixed_date` stands in for today, if the parents gave one.
 pub data Folder { path: Path, fixed_date: Date? }
@@ -23,12 +18,12 @@ pub fn Folder.read_plan(self) -> Plan { @plan_from(@read_sources()) }
 
 fn Folder.read_sources(self) -> Sources {
   Sources {
-    garments: @read("garments.csv"),
-    bought: @read_if_there("bought.csv"),
-    sizes: @read("sizes.csv"),
-    growth: @read("growth.csv"),
-    seasons: @read("seasons.csv"),
-    wanted: @read("wanted.csv"),
+    garments: @read(:garments),
+    bought: @read_if_there(:bought),
+    sizes: @read(:sizes),
+    growth: @read(:growth),
+    seasons: @read(:seasons),
+    wanted: @read(:wanted),
   }
 }
 
@@ -36,9 +31,9 @@ fn Folder.plan_from(self, sources: Sources) -> Plan {
   Plan.new(lists.parse(sources), @fixed_date else local_date())
 }
 
-fn Folder.read(self, file: Str) -> Text { sheet.decode(file, io.read("{@path}/{file}")) }
+fn Folder.read(self, file: File) -> Text { file.decode(io.read(file.path_to_read(@path))) }
 
-fn Folder.read_if_there(self, file: Str) -> Text? {
+fn Folder.read_if_there(self, file: File) -> Text? {
   @read(file) catch io.Error { reason: :missing, .. } { return none }
 }
 
@@ -52,8 +47,8 @@ pub fn Folder.read_opened(self, plan: Plan) -> Set<Text> {
     }
   }
 
-  text = @read_if_there("opened.txt") else ""
-  var keys = Set.of(sheet.plain_lines("opened.txt", text).map(name => names.key(name)))
+  text = @read_if_there(:opened) else ""
+  var keys = Set.of(File.opened.lines(text).map(name => names.key(name)))
   _ = keys.add(names.key(bags.bought))
   Set.of(plan.bags.map(bag => copy bag.name).filter(name => keys.has(names.key(name))))
 }
@@ -61,13 +56,13 @@ pub fn Folder.read_opened(self, plan: Plan) -> Set<Text> {
 // Changes just this bag's line, since the other parent may be marking bags too.
 pub fn Folder.mark(self, bag: Str, is_opened: Bool) {
   claim never uses files except [files.read, io.update]
-  claim before io.update(path, _, _, _) { path == @opened_file() }
+  claim before io.update(path, _, _, _) { path == folder_files.path_to_save_opened(@path) }
 
-  @refuse_links("opened.txt")
-  io.update(@opened_file(), had => {
-    text = sheet.decode("opened.txt", had else [])
+  @refuse_links(:opened)
+  io.update(folder_files.path_to_save_opened(@path), had => {
+    text = File.opened.decode(had else [])
     var kept = ""
-    for name in sheet.plain_lines("opened.txt", text) {
+    for name in File.opened.lines(text) {
       if names.key(name) != names.key(bag) { kept += "{name}\n" }
     }
 
@@ -80,18 +75,17 @@ pub fn Folder.mark(self, bag: Str, is_opened: Bool) {
 // saved unless the folder can be loaded, both before that and after it.
 pub fn Folder.tick(self, kind: Str, purchase: Purchase, season_name: Str) {
   claim never uses files except [files.read, io.update]
-  claim before io.update(path, _, _, _) { path == @bought_file() }
+  claim before io.update(path, _, _, _) { path == folder_files.path_to_save_bought(@path) }
 
-  @refuse_links("bought.csv")
-  io.update(@bought_file(), had => {
+  @refuse_links(:bought)
+  io.update(folder_files.path_to_save_bought(@path), had => {
     var sources = @read_sources()
-    sources.bought = had.map(bytes => sheet.decode("bought.csv", bytes))
+    sources.bought = had.map(bytes => File.bought.decode(bytes))
     _ = @read_opened(@plan_from(sources))
 
     text = lists.with_purchase(sources.bought, kind, purchase, season_name)
     _ = lists.parse(Sources { ..sources, bought: text }) catch mistake {
-      message = "the lists have changed, so press r ({mistake.message})"
-      fail Mistake { file: "bought.csv", message }
+      fail File.bought.mistake("the lists have changed, so press r ({mistake.message})")
     }
 
     text.into_bytes()
@@ -99,24 +93,25 @@ pub fn Folder.tick(self, kind: Str, purchase: Purchase, season_name: Str) {
 }
 
 // A write follows links, and the limits only see the name that it starts from.
-fn Folder.refuse_links(self, file: Str) {
+fn Folder.refuse_links(self, file: File) {
   end = @end_of_links(file)
-  for other in all_files {
+  for other in File.all {
     if other == file { continue }
-    if @end_of_links(other) == end or io.is_same_file("{@path}/{file}", "{@path}/{other}") {
-      fail Mistake { file, message: "it's linked with {other}, so remove the link" }
+    if @end_of_links(other) == end
+        or io.is_same_file(file.path_to_read(@path), other.path_to_read(@path)) {
+      fail file.mistake("it's linked with {other.file_name}, so remove the link")
     }
   }
 }
 
 // If `file` is a link to nothing, this is the name in the folder that a save to it would make.
 // Otherwise it's `file` itself.
-fn Folder.end_of_links(self, file: Str) -> Text {
-  var name: Text = file
+fn Folder.end_of_links(self, file: File) -> Text {
+  var name: Text = file.file_name
   loop {
     target = @missing_target(name) catch io.Error { reason: :invalid | :denied, .. } {
       // The links go round in a circle, or out of the folder.
-      fail Mistake { file, message: "it's a link that can't be followed, so remove the link" }
+      fail file.mistake("it's a link that can't be followed, so remove the link")
     }
 
     name = target else return name
@@ -138,7 +133,3 @@ fn Folder.missing_target(self, name: Str) -> Text? {
 
   file_details.resolve_inside_text(@path, relative, :keep_link)
 }
-
-fn Folder.opened_file(self) -> Path { "{@path}/opened.txt" }
-
-fn Folder.bought_file(self) -> Path { "{@path}/bought.csv" }

@@ -3,6 +3,7 @@ import sim
 import tasks
 import ./garment { Count, ListedSize }
 import ./fixtures { baby_folder, bodysuit, date, disk_with, plan_on, three_bags }
+import ./sheet { Mistake }
 
 with Fs, Disk, FileInfo, FileControl = disk_with(three_bags())
 

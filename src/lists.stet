@@ -1,12 +1,13 @@
 // Reads the parents' five lists and what they've bought, and checks them against each other.
 import time { Date }
 import ./bags
+import ./folder_files { File }
 import ./garment { Count, Garment, ListedSize, Range }
 import ./growth { Day, Estimate }
 import ./length { Length }
 import ./names
 import ./season { Season }
-import ./sheet { Mistake, Row }
+import ./sheet { Row }
 import ./shopping { Purchase }
 import ./supply { Want, WantedCount }
 
@@ -130,12 +131,12 @@ pub fn parse(sources: Sources) -> Lists {
 }
 
 fn garment_rows(text: Str) -> List<Row> {
-  sheet.rows("garments.csv", text, ["bag", "kind", "count", "maker", "label", "season"])
+  File.garments.rows(text, ["bag", "kind", "count", "maker", "label", "season"])
 }
 
 // These are like the rows of garments.csv, and are all in one bag.
 fn bought_rows(text: Text?) -> List<Row> {
-  rows = sheet.rows("bought.csv", text else return [], bought_columns)
+  rows = File.bought.rows(text else return [], bought_columns)
   rows.map(row => row.with_cell("bag", bags.bought))
 }
 
@@ -145,14 +146,12 @@ pub fn with_purchase(bought: Text?, kind: Str, one: Purchase, season_name: Str) 
 
   text = bought else "{bought_columns.join(",")}\n"
   cells: List<Text> = [kind, "{one.count}", one.size.maker, one.size.label, season_name]
-  sheet.with_row("bought.csv", text, bought_columns, cells)
+  sheet.with_row(File.bought.file_name, text, bought_columns, cells)
 }
 
-fn size_rows(text: Str) -> List<Row> {
-  sheet.rows("sizes.csv", text, ["maker", "label", "from", "to"])
-}
+fn size_rows(text: Str) -> List<Row> { File.sizes.rows(text, ["maker", "label", "from", "to"]) }
 
-fn growth_rows(text: Str) -> List<Row> { sheet.rows("growth.csv", text, ["date", "length"]) }
+fn growth_rows(text: Str) -> List<Row> { File.growth.rows(text, ["date", "length"]) }
 
 spec fn have_clear_units(rows: [Row], column: Str) -> Bool {
   every row in rows {
@@ -280,9 +279,7 @@ fn parse_estimate(rows: [Row]) -> Estimate {
     }
   }
 
-  if figures.size < 2 {
-    fail Mistake { file: "growth.csv", message: "it needs at least two dates" }
-  }
+  if figures.size < 2 { fail File.growth.mistake("it needs at least two dates") }
 
   figures.map(((day, _)) => day)
 }
@@ -290,7 +287,7 @@ fn parse_estimate(rows: [Row]) -> Estimate {
 fn parse_seasons(text: Str) -> Seasons {
   var seasons: Seasons = Map()
   seasons["any"] = NamedSeason { name: "any", season: season.all_year }
-  for row in sheet.rows("seasons.csv", text, ["season", "from", "to"]) {
+  for row in File.seasons.rows(text, ["season", "from", "to"]) {
     typed = row.required("season")
     (key, name) = (names.key(typed), names.in_lower_case(typed))
     if seasons.has(key) {
@@ -315,7 +312,7 @@ fn parse_wants(text: Str, seasons: Seasons, edit kinds: Kinds) -> List<Want> {
   }
 
   var wants = List<Want>()
-  for row in sheet.rows("wanted.csv", text, ["kind", "count", "season"]) {
+  for row in File.wanted.rows(text, ["kind", "count", "season"]) {
     count = WantedCount.of(number_in(row, "count"))
       else fail row.mistake("the count has to be from 0 to 9999")
     want = Want {

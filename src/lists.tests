@@ -1,9 +1,10 @@
 import ./fixtures { day, example, no_bags, three_bags }
+import ./sheet { Mistake }
 
-type File = garments | bought | sizes | growth | seasons | wanted
+type Source = garments | bought | sizes | growth | seasons | wanted
 
 // What's said of the three bags' lists, once one of them has another row.
-fn complaint(file: File, row: Str) -> Text {
+fn complaint(file: Source, row: Str) -> Text {
   var sources = three_bags()
   match file {
     :garments => sources.garments += "\n{row}"
@@ -98,7 +99,7 @@ test "a kind has one wanted count for each month" {
   expect complaint(:wanted, "coat,2,spring") == "none"
 }
 
-test "any row is either read or blamed on its own file" (file: File, cells: List<Text>) {
+test "any row is either read or blamed on its own file" (file: Source, cells: List<Text>) {
   said = complaint(file, cells.join(","))
   expect said == "none" or said.starts_with("{file.name}.csv, line ")
 }

@@ -1,9 +1,9 @@
 // All that follows from the lists on a given day. It's worked out once, and then only read.
 import time { Date, epoch_day }
 import ./bags { Bag, Item, Opening }
+import ./folder_files { File }
 import ./growth { Day, Estimate, Forecast }
 import ./lists { Lists }
-import ./sheet { Mistake }
 import ./shopping { Line }
 import ./supply { Month, Supply, Want }
 
@@ -134,7 +134,7 @@ pub fn Plan.new(lists: Lists, today: Date) -> Plan {
   }
 
   days = growth.forecast(lists.estimate, today)
-    else fail Mistake { file: "growth.csv", message: "it ends before {today}, so add a later date" }
+    else fail File.growth.mistake("it ends before {today}, so add a later date")
   items = lists.garments.map(garment => Item { garment, advice: garment.advice(days) })
   kinds = Set.of(lists.wants.map(want => want.kind) + lists.garments.map(one => one.kind)).keys()
   months = supply.months(days).map(month => MonthPlan {

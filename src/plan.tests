@@ -1,6 +1,7 @@
 // Compares whole plans, read from CSV, with the model.
 import ./fixtures { plan_on, three_bags }
 import ./model { Family, Verdict }
+import ./sheet { Mistake }
 
 test "what's worn, kept and passed along matches the model" (family: Family) {
   verdicts: List<(Verdict, Date?)> = family.plan().items.map(item => match item.advice {

@@ -77,3 +77,11 @@ for name, other in [("opened.txt", "bought.csv"), ("bought.csv", "opened.txt")]:
             play(steps, once_started=lambda: os.symlink(target, f"baby/{name}"))
             os.remove(f"baby/{name}")
             assert len(os.listdir("baby")) == len(sheets) and not os.path.exists("outside")
+
+# No file is read through a link that leaves the folder.
+for name in ["opened.txt", "bought.csv"]:
+    pathlib.Path("outside").write_text("kind,count,maker,label,season\n")
+    os.symlink("../outside", f"baby/{name}")
+    refused = subprocess.run([*COMMAND, "--print"], capture_output=True, text=True)
+    assert refused.returncode == 1 and name in refused.stderr and not refused.stdout, refused
+    os.remove(f"baby/{name}")
