@@ -1,10 +1,11 @@
 // Reads the parents' five lists and what they've bought, and checks them against each other.
-import time { Date }
 import ./bags
 import ./folder_files { File }
 import ./garment { Count, Garment, ListedSize, Range }
 import ./growth { Day, Estimate }
 import ./length { Length }
+import ./lists/cells { date_in, have_clear_units, length_in, month_in, number_in }
+import ./lists/spellings { Kinds, Spellings, have_no_plural_pair }
 import ./names
 import ./season { Season }
 import ./sheet { Row }
@@ -41,55 +42,12 @@ type Seasons = Map<Text, NamedSeason>
 
 data NamedSeason { name: Text, season: Season }
 
-// Makes "Ann" and "ann" one name, spelled as it first was.
-type Spellings { by_key: Map<Text, Text> = Map() }
-
-fn Spellings.settle(edit self, name: Str) -> Text { @by_key.get_or_insert(names.key(name), name) }
-
-// The kinds that have been read so far, by name key, each spelled as it first was.
-type Kinds { by_key: Map<Text, Text> = Map() }
-  claim every key, kind in @by_key { names.key(kind) == key }
-  claim every key, _ in @by_key {
-    every other, _ in @by_key { other != key + "s" and other != key + "es" }
-  }
-
-// Reads a row's kind. If an earlier row had its singular or its plural, only the parents can say
-// whether the two are one kind.
-fn Kinds.settle(edit self, row: Row) -> Text {
-  claim if succeeds { @by_key.has(names.key(result)) }
-  claim every known, _ in old @by_key { @by_key.has(known) }
-
-  kind = row.required("kind")
-  key = names.key(kind)
-  if @by_key.get(key) is some(first) { return first }
-  if (@with_or_without(key, "s") else @with_or_without(key, "es")) is some(other) {
-    fail row.mistake("\"{other}\" and \"{kind}\" look like one kind, so use one spelling")
-  }
-
-  @by_key[key] = kind
-  kind
-}
-
-// A kind whose key is this one with `ending` added, or taken off.
-fn Kinds.with_or_without(self, key: Str, ending: Str) -> Text? {
-  @by_key.get(key + ending) else @by_key.get(try key.strip_suffix(ending))
-}
-
 // No two rows give a count for the same kind in the same month.
 spec fn are_unambiguous(wants: [Want]) -> Bool {
   every j in 0..wants.size {
     every i in 0..j {
       wants[i].kind != wants[j].kind
         or every month in wants[i].season.months { not wants[j].season.months.has(month) }
-    }
-  }
-}
-
-// No name is another with "s" or "es" added.
-spec fn have_no_plural_pair(kinds: [Text]) -> Bool {
-  every one in kinds {
-    every other in kinds {
-      names.key(other) != names.key(one) + "s" and names.key(other) != names.key(one) + "es"
     }
   }
 }
@@ -120,10 +78,10 @@ pub fn parse(sources: Sources) -> Lists {
   }
 
   seasons = parse_seasons(sources.seasons)
-  var kinds = Kinds {}
+  var kinds = Kinds()
   wants = parse_wants(sources.wanted, seasons, edit kinds)
   sizes = parse_sizes(sources.sizes)
-  var bag_names = Spellings {}
+  var bag_names = Spellings()
   given = parse_garments(garment_rows(sources.garments), sizes, seasons, edit kinds, edit bag_names)
   bought = parse_garments(bought_rows(sources.bought), sizes, seasons, edit kinds, edit bag_names)
   estimate = parse_estimate(growth_rows(sources.growth))
@@ -152,12 +110,6 @@ pub fn with_purchase(bought: Text?, kind: Str, one: Purchase, season_name: Str) 
 fn size_rows(text: Str) -> List<Row> { File.sizes.rows(text, ["maker", "label", "from", "to"]) }
 
 fn growth_rows(text: Str) -> List<Row> { File.growth.rows(text, ["date", "length"]) }
-
-spec fn have_clear_units(rows: [Row], column: Str) -> Bool {
-  every row in rows {
-    not (row.optional(column) is some(cell) and length.is_ambiguous(cell))
-  }
-}
 
 // Each row is a size, with the range that the row gives.
 spec fn are_as_typed(sizes: [ListedSize], rows: [Row]) -> Bool {
@@ -198,10 +150,10 @@ fn parse_garments(
 ) -> List<Garment> {
   claim if succeeds { are_listed(result, rows, sizes) }
   claim if succeeds {
-    every one in result { kinds.by_key.has(names.key(one.kind)) }
+    every one in result { kinds.has(one.kind) }
   }
 
-  claim every known, _ in old kinds.by_key { kinds.by_key.has(known) }
+  claim kinds.has_all_of(old kinds)
 
   var garments = List<Garment>()
   for row in rows {
@@ -308,7 +260,7 @@ fn parse_seasons(text: Str) -> Seasons {
 fn parse_wants(text: Str, seasons: Seasons, edit kinds: Kinds) -> List<Want> {
   claim if succeeds { are_unambiguous(result) }
   claim if succeeds {
-    every one in result { kinds.by_key.has(names.key(one.kind)) }
+    every one in result { kinds.has(one.kind) }
   }
 
   var wants = List<Want>()
@@ -330,36 +282,6 @@ fn parse_wants(text: Str, seasons: Seasons, edit kinds: Kinds) -> List<Want> {
   }
 
   wants
-}
-
-fn number_in(row: Row, column: Str) -> Int {
-  cell = row.required(column)
-  cell.to_int() else fail row.mistake("\"{cell}\" isn't a whole number")
-}
-
-fn length_in(row: Row, column: Str) -> Length {
-  claim if succeeds {
-    row.optional(column) is some(typed) and not length.is_ambiguous(typed)
-  }
-
-  cell = row.required(column)
-  length.parse(cell) catch problem { fail row.mistake("\"{cell}\" {problem.complaint}") }
-}
-
-fn date_in(row: Row) -> Date {
-  cell = row.required("date")
-  Date.parse(cell) else fail row.mistake("\"{cell}\" isn't a date such as 2027-03-25")
-}
-
-fn month_in(row: Row, column: Str) -> time.Month {
-  cell = row.required(column)
-  typed = names.key(cell)
-  for month in 1..=12 {
-    name = time.month_names[month - 1].lower_ascii()
-    if cell.to_int() == month or (typed.size >= 3 and name.starts_with(typed)) { return month }
-  }
-
-  fail row.mistake("\"{cell}\" isn't a month such as Mar or 3")
 }
 
 // Reads one season, or several as in "spring+autumn".
