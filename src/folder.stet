@@ -9,6 +9,7 @@ import zone
 import ./bags
 import ./folder_files { File }
 import ./lists { Sources }
+import ./lists/bought_csv
 import ./names
 import ./plan { Plan }
 import ./shopping { Purchase }
@@ -85,7 +86,7 @@ pub fn Folder.tick(self, kind: Str, purchase: Purchase, season_name: Str) {
     sources.bought = had.map(bytes => File.bought.decode(bytes))
     _ = @read_opened(@plan_from(sources))
 
-    text = lists.with_purchase(sources.bought, kind, purchase, season_name)
+    text = bought_csv.with_purchase(sources.bought, kind, purchase, season_name)
     _ = lists.parse(Sources { ..sources, bought: text }) catch mistake {
       fail File.bought.mistake("the lists have changed, so press r ({mistake.message})")
     }

@@ -1,4 +1,6 @@
 import ./fixtures { day, example, no_bags, three_bags }
+import ./garment { Range }
+import ./length { Length }
 import ./sheet { Mistake }
 
 type Source = garments | bought | sizes | growth | seasons | wanted
@@ -41,7 +43,8 @@ test "seasons are the parents' own, and can be joined" {
 
 test "the estimate is put in date order, and needs two dates" {
   expect parse(three_bags()).estimate == [day("2027-01-01", 50), day("2027-10-28", 80)]
-  expect parse_estimate(growth_rows("date,length\n2027-01-01,50")) fails Mistake { line: none, .. }
+  one_date = growth_csv.rows_of("date,length\n2027-01-01,50")
+  expect growth_csv.parse(one_date) fails Mistake { line: none, .. }
 }
 
 test "a garment that can't be judged is refused" {
