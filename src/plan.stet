@@ -1,4 +1,6 @@
 // All that follows from the lists on a given day. It's worked out once, and then only read.
+part plan_rules
+
 import time { Date, epoch_day }
 import ./bags { Bag, Item, Opening }
 import ./folder_files { File }
@@ -39,99 +41,29 @@ spec fn is_advised(item: Item, days: [Day]) -> Bool {
     }
 }
 
-// Whether the baby could be this long on this date, which is today or later. Once the estimate has
-// ended, all that's known is that the baby doesn't shrink.
-spec fn could_come(day: Day, estimate: Estimate, today: Date) -> Bool {
-  last = estimate[estimate.size - 1]
-  epoch_day(day.date) >= epoch_day(today)
-    and (growth.is_expected(day, estimate)
-      or epoch_day(day.date) > epoch_day(last.date) and day.length >= last.length)
-}
-
-// One kind's counts for a month, as SPEC.md has them.
-spec fn is_counted(counts: Supply, month: Month, lists: Lists) -> Bool {
-  asked = lists.wants.filter(
-    want => want.kind == counts.kind and want.season.months.has(month.name().month)
-  )
-  suiting = lists.garments.filter(one => one.kind == counts.kind and month.is_suited_by(one))
-  counts.wanted == (asked.first()?.count else 0)
-    and counts.suitable == suiting.sum(one => one.count)
-    and counts.shortage == max(counts.wanted - counts.suitable, 0)
-    and month.warns_rightly(counts, lists.garments)
-}
-
 pub fn Plan.new(lists: Lists, today: Date) -> Plan {
   spec last = lists.estimate[lists.estimate.size - 1]
   claim fails == (epoch_day(last.date) < epoch_day(today))
 
-  // No day, garment or kind is left out or made up.
+  // Nothing is left out or made up.
   claim if succeeds {
-    result.today == today and every day: Day {
-      result.days.has(day)
-        == (epoch_day(day.date) >= epoch_day(today) and growth.is_expected(day, lists.estimate))
-    }
+    result.today == today and result.has_the_days_of(lists.estimate)
   }
 
   claim if succeeds { result.items.map(item => item.garment) == lists.garments }
-  claim if succeeds {
-    result.kinds.all_distinct(kind => kind) and every kind: Text {
-      result.kinds.has(kind)
-        == (lists.wants.any(want => want.kind == kind)
-          or lists.garments.any(one => one.kind == kind))
-    }
-  }
+  claim if succeeds { result.has_the_kinds_of(lists) }
 
-  // What's passed along could never be worn again, and no month counts on it.
-  claim if succeeds {
-    every item in result.items {
-      if item.advice.is_pass_along() {
-        (every day: Day {
-          if could_come(day, lists.estimate, today) { not item.garment.suits(day) }
-        }) and every planned in result.months { not planned.month.is_suited_by(item.garment) }
-      }
-    }
-  }
+  // "Passing along" and "Whole bags" in NOTES.md.
+  claim if succeeds { result.passes_along_nothing_wearable(lists.estimate) }
+  claim if succeeds { result.counts_on_nothing_passed_along() }
+  claim if succeeds { result.keeps_nothing_useless(last) }
+  claim if succeeds { result.has_nothing_wearable_in_whole_bags(lists) }
 
-  // Nothing that could ever be worn again leaves in a bag that goes whole.
-  claim if succeeds {
-    every bag in result.bags {
-      every opened: Set<Text>, day: Day {
-        if bag.goes_whole(opened) and could_come(day, lists.estimate, today) {
-          every one in lists.garments { one.bag != bag.name or not one.suits(day) }
-        }
-      }
-    }
-  }
+  // "Shortages" in NOTES.md.
+  claim if succeeds { result.counts_every_kind(lists) }
 
-  // What's outgrown by the end, with no day to be worn before that, is always passed along.
-  claim if succeeds {
-    every item in result.items {
-      item.advice is :wear(_)
-        or item.advice.is_pass_along()
-        or last.length <= item.garment.range.longest
-    }
-  }
-
-  claim if succeeds {
-    every planned in result.months {
-      planned.supplies.map(counts => counts.kind) == result.kinds
-        and every counts in planned.supplies { is_counted(counts, planned.month, lists) }
-    }
-  }
-
-  // The shopping list leaves no day short that a listed size fits, and no fewer garments would do.
-  claim if succeeds {
-    every kind: Text {
-      shopping.is_least_enough(
-        shopping.of_kind(result.shopping, kind),
-        kind,
-        result.days,
-        lists.garments,
-        lists.wants,
-        lists.sizes,
-      )
-    }
-  }
+  // "Shopping" in NOTES.md.
+  claim if succeeds { result.buys_just_enough(lists) }
 
   days = growth.forecast(lists.estimate, today)
     else fail File.growth.mistake("it ends before {today}, so add a later date")
@@ -164,6 +96,7 @@ pub fn Plan.new(lists: Lists, today: Date) -> Plan {
 
 pub fn Plan.last_date(self) -> Date { @days[@days.size - 1].date }
 
+// "The next bag" in NOTES.md.
 pub fn Plan.next_opening(self, opened: Set<Text>) -> Opening? {
   // The bag is unopened, and has something to wear on the day that's given.
   claim if result is some(next) {
