@@ -37,7 +37,12 @@ pub fn Advice.is_pass_along(self) -> Bool { self is :outgrown | :out_of_season }
 // How many garments these rows stand for.
 pub fn total(garments: [Garment]) -> Int { garments.sum(one => one.count) }
 
-pub fn Garment.fits(self, length: Length) -> Bool { @range.has(length) }
+pub fn Garment.fits(self, length: Length) -> Bool {
+  // "Fit" in NOTES.md: here and in `suits`, the label makes no difference.
+  claim result == (@range.shortest <= length <= @range.longest)
+
+  @range.has(length)
+}
 
 pub fn Garment.suits(self, day: Day) -> Bool {
   claim result
@@ -70,10 +75,4 @@ pub fn Garment.advice(self, days: Forecast) -> Advice {
   if days.first_where(day => @suits(day)) is some(first) { return :wear(first.date) }
   if days[days.size - 1].length <= @range.longest { return :too_early }
   if days.any(day => @fits(day.length)) { :out_of_season } else { :outgrown }
-}
-
-// Given the same range and season, the label makes no difference.
-pub proof fn label_is_ignored(a: Garment, b: Garment, day: Day) {
-  require a.range == b.range and a.season == b.season
-  claim a.fits(day.length) == b.fits(day.length) and a.suits(day) == b.suits(day)
 }

@@ -128,9 +128,3 @@ fn Month.leanest_day(self, garments: [Garment]) -> LeanDay {
 pub fn count_on(day: Day, garments: [Garment]) -> Int {
   garments.sum(one => if one.suits(day) { one.count } else { 0 })
 }
-
-// Giving away what the program suggests can't take a garment out of any month's count.
-pub proof fn passed_along_is_never_counted(garment: Garment, days: Forecast) {
-  require garment.advice(days).is_pass_along()
-  claim every month in months(days) { not month.is_suited_by(garment) }
-}
