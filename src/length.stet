@@ -1,12 +1,14 @@
 // Body lengths, as makers and parents write them.
 
-// In micrometers, so that hundredths of a centimeter and of an inch are both exact. Nobody's
-// clothes go past 250 cm, so more than that is a slip, such as a length in millimeters.
-pub type Length = Int where 0 <= it <= 2_500_000
+// In micrometers, so that hundredths of a centimeter and of an inch are both exact.
+pub type Length = Int where 0 <= it <= max_length
 
 pub const centimeter = 10_000
 const millimeter = 1_000
 const inch = 25_400
+
+// Nobody's clothes go past this, so more is a slip, such as a length in millimeters.
+pub const max_length = 250 * centimeter
 
 // A shorter length with no unit may well have been meant in inches.
 const shortest_bare = 40 * centimeter

@@ -4,7 +4,7 @@ part proofs/shopping
 import time { Date }
 import ./garment { Count, Garment, ListedSize }
 import ./growth { Day, Forecast }
-import ./length { Length }
+import ./length { Length, max_length }
 import ./supply { Want, WantedCount }
 
 // All that's bought of one kind in one size. `date` is when the first of them is needed.

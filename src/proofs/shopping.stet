@@ -21,13 +21,13 @@ spec fn is_ahead(bought: [Purchase], other: [Purchase]) -> Bool {
   every length: Int { outgrown_at(bought, length) <= outgrown_at(other, length) }
 }
 
-// In the end, every garment is outgrown.
+// No size goes past `max_length`, so just beyond it every garment is outgrown.
 proof fn ahead_is_fewer(bought: [Purchase], other: [Purchase]) {
   require is_ahead(bought, other)
   claim count_of(bought) <= count_of(other)
 
-  prove outgrown_at(bought, 2_500_001) == count_of(bought)
-  prove outgrown_at(other, 2_500_001) == count_of(other)
+  prove outgrown_at(bought, max_length + 1) == count_of(bought)
+  prove outgrown_at(other, max_length + 1) == count_of(other)
 }
 
 // What's missing at `length` is bought in a size that ends at `end`. The other list has as many
