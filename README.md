@@ -1,29 +1,96 @@
 # The Next Box of Clothes
 
-Browses bags of handed-down baby clothes by when they should fit, and whether they'll suit the
-season by then. It tells you which bag to open next, what's still needed, what to buy and what to
-pass along.
+This is a terminal program for new parents who've been given bags of baby clothes, with size labels
+that all mean different things. You list the garments, each maker's lengths and your own estimate of
+the baby's growth. It works out when each garment should fit, and whether it'll suit the season by
+then. It tells you which bag to open next, what's still needed, what to buy and what to pass along.
 
-```
- Garment                         Bag          JFMAMJJASOND… To wear
- 6 × bodysuit, white             Priya        ■···········  now
- 3 × bodysuit, wrap front        Priya        ············  outgrown
- 1 × cardigan, yellow            Priya        ■■■·········  from 15 Jan 2027
- 2 × romper, lemons              Priya        □□□·········  wrong season
- ■ fits and suits   □ fits, out of season   · doesn't fit
-```
+## Printing the plan
 
-A timeline has up to 12 months, and a kind's counts have as many as fit. The heading of each ends in
-`…` if the plan has later months. The month pages have them all.
-
-## Running it
+Run these from the top of the project, to build the program and plan for the eight bags in example/.
 
     stet build
-    tmp/main example --today 2027-01-07            # browse the eight example bags
-    tmp/main example --today 2027-01-07 --print    # just print the plan
+    tmp/main example --today 2027-01-07 --print
 
-For your own bags, copy example/, edit its lists, and leave out `--today`. The screen is laid out
-for 80 by 24 or more.
+```
+Baby clothes from 7 Jan 2027 to 29 Feb 2028
+
+Open next
+  Priya  needed now, for 6 × bodysuit, 5 × sleepsuit
+
+Still needed
+  Jan 2027  1 × cardigan
+            (no trousers on 7 Jan)
+            (no cardigan on 7 Jan)
+            (no warm hat on 7 Jan)
+            (no snowsuit on 7 Jan)
+  Feb 2027  1 × cardigan
+  Mar 2027  (only 5 × bodysuit on 1 Mar)
+            (no warm hat on 26 Mar)
+  Jul 2027  3 × romper
+  Aug 2027  (no romper on 1 Aug)
+  Oct 2027  (only 4 × bodysuit on 15 Oct)
+  Nov 2027  (only 4 × bodysuit on 1 Nov)
+            (only 4 × sleepsuit on 29 Nov)
+  Dec 2027  1 × sleepsuit
+  Jan 2028  1 × sleepsuit
+  Feb 2028  1 × sleepsuit
+
+To buy
+  now               3 × trousers, Petit Lune 3 months (54–60 cm), for 17 days
+                    2 × cardigan, Petit Lune 3 months (54–60 cm), for 53 days
+                    1 × warm hat, Petit Lune 3 months (54–60 cm), for 8 days
+                    1 × snowsuit, Petit Lune 3 months (54–60 cm), for 17 days
+  from 1 Mar 2027   2 × bodysuit, Petit Lune 6 months (60–67 cm), for 9 days
+  from 26 Mar 2027  1 × warm hat, Little Wren 3-6 months (61–68 cm), for 6 days
+  from 1 Jul 2027   3 × romper, Nordvik 74 (68–74 cm), for 61 days
+  from 15 Oct 2027  3 × bodysuit, Little Wren 9-12 months (72–80 cm), for 22 days
+  from 29 Nov 2027  1 × sleepsuit, Little Wren 9-12 months (72–80 cm), for 93 days
+
+Pass along
+  Priya        3 × bodysuit, wrap front (Petit Lune 1 month): outgrown
+               2 × romper, lemons (Little Wren 0-3 months): wrong season
+  Tom and Ana  1 × sun hat (Petit Lune 3 months): wrong season
+  Cousin Jo    1 × snowsuit, red (Maple 6 months): wrong season
+  Next door    2 × warm hat, fleece (Maple 6 months): wrong season
+```
+
+For your own bags, copy example/, edit its lists, and leave out `--today`.
+
+## Browsing
+
+Leave out `--print` to browse the same plan. The screen is laid out for 80 by 24 or more. This is the
+example after you press `b`.
+
+```
+ The Next Box of Clothes                              7 Jan 2027, about 54.1 cm
+ [n] Next   [m] Months   [k] Kinds   [b] Bags   [s] Shopping
+   Priya  Tom and Ana  Cousin Jo  Next door  Marek  Book club  Aunt Bea       ▶
+╭ Priya ───────────────────────────────────────────────────────────────────────╮
+│ Open this one next. It's needed now.                                         │
+│ 13 to wear, 0 to keep for later, 5 to pass along.                            │
+╰──────────────────────────────────────────────────────────────────────────────╯
+╭ Garments ────────────────────────────────────────────────────────────────────╮
+│ Garment                         Bag          JFMAMJJASOND… To wear           │
+│ 6 × bodysuit, white             Priya        ■···········  now               │
+│ 5 × sleepsuit                   Priya        ■···········  now               │
+│ 3 × bodysuit, wrap front        Priya        ············  outgrown          │
+│ 1 × warm hat, knitted           Priya        ■■■·········  from 15 Jan 2027  │
+│ 1 × cardigan, yellow            Priya        ■■■·········  from 15 Jan 2027  │
+│ 2 × romper, lemons              Priya        □□□·········  wrong season      │
+│                                                                              │
+│                                                                              │
+│                                                                              │
+│ ■ fits and suits   □ fits, out of season   · doesn't fit                     │
+╰──────────────────────────────────────────────────────────────────────────────╯
+ Little Wren newborn is up to 56 cm. Fits now until 23 Jan 2027.
+ For any season. Wear it now.
+ Bag: Priya. Note: white
+ ←→ choose  ↑↓ scroll  o opened or not  r reload  p print and quit  q quit
+```
+
+A garment's timeline has up to 12 months, and a kind's counts have as many as fit. The heading of
+each ends in `…` if the plan has later months. The month pages have them all.
 
 | Key | Does |
 |-|-|
@@ -46,7 +113,7 @@ other parent may have ticked something off.
 
 ## The lists
 
-They're five CSV files in one folder, saved as UTF-8. The program writes only opened.txt and
+Your lists are five CSV files in one folder, saved as UTF-8. The program writes only opened.txt and
 bought.csv, beside them.
 
 | File | Columns | Notes |
@@ -75,12 +142,17 @@ Spell each bag's name one way too, apostrophes included. Capitals make no differ
 and "Jo’s bag" are two bags, and one could go whole while the other is needed. If you rename a bag,
 mark it as opened again, since opened.txt still has its old name.
 
-A garment counts for a month if it fits, in season, on any day that's left of it. If you'd still run
-low for part of that month, the plan adds a warning such as `(no warm hat on 26 Mar)`. The last month
-is judged only up to the end of your estimate, and a garment that isn't outgrown by then is always
-kept.
+## What's still needed
+
+A month's shortage is the count that you want, minus the garments that fit, in season, on any day
+that's left of it. If some day is worse than that says, the plan warns of the month's worst day, as
+in `(no warm hat on 26 Mar)`. Nothing is guessed past the end of your estimate, so the last month is
+judged only up to there.
 
 ## Passing along
+
+A garment can go if it has no day left on which it fits in its season. One that isn't outgrown by
+the end of your estimate is always kept.
 
 If a bag is unopened and everything in it can go, "Pass along" has one line for it, and its own page
 says "Pass the whole bag along, unopened."
@@ -89,7 +161,7 @@ says "Pass the whole bag along, unopened."
     Sam  1 × vest (Lune 1m): outgrown
 
 What can go from any other bag is listed row by row. That includes an opened bag, and one that has
-nothing to wear yet but something to keep for after your estimate ends.
+anything to keep for after your estimate ends, even if it has nothing to wear yet.
 
 ## Shopping
 
@@ -109,82 +181,44 @@ it counts like any other garment. It's all in a bag called "Bought", which is al
 Once a tick is saved, `x` saves nothing more until you choose a line or press another of the
 program's keys, so holding it down ticks just one line. To tick the top line next, press ↑ first.
 
-## What's proved, and what's tested
+## What's proved
 
-The proofs are about the answers that the program works out. That the screen and the printed plan
-show those answers is only tested.
+These hold of the answers that the program works out, taking your lists and opened bags as they were
+read.
 
-Proved of the plan, taking your lists and your opened bags as they were read:
+- The plan has every garment, and every day from today, or a later birth, to the end of your
+  estimate. Each day's length is on the straight line between your figures.
+- A garment suits a day exactly when the length is in its range and the month is in its season. It's
+  passed along exactly when it suits none of the plan's days and is outgrown by the last. Nothing
+  that's passed along, even in a whole bag, could be worn later or is counted on for a month.
+- A month's shortage is the wanted count minus the garments that suit it, and never below zero. With
+  no shortage and no warning, you have enough on each of the plan's days in that month.
+- A next bag is named whenever an unopened one has anything to wear. It's unopened, and no other
+  unopened bag is needed sooner.
+- The whole shopping list gives you enough on every day that a listed size fits, and no fewer
+  garments in those sizes would do. This takes what you buy to suit every month when it's wanted.
+- Once the files are split into rows, each row of garments.csv and bought.csv is one garment. The
+  lists are never accepted with a missing unit, a blank `from` or a plural that's refused above.
+- After a reload, the same bag is chosen if it's still listed. Marking tries to save only the chosen
+  bag, and never Bought.
+- A tick makes at most one try at saving, with the selected line's kind, size and count. Of ticks in
+  a row, none tries to save after one has been saved.
 
-- The plan has every day from today, or from a later birth, to the end of your estimate, in order.
-  Each day's length is on the straight line between your figures, so the baby never shrinks. The
-  plan is refused only if the estimate has ended.
-- Each of those days is in exactly one month, each garment is in just its own bag, and every kind
-  that's wanted or listed is counted in every month.
-- A garment suits a day exactly when the length is in its range and the month is in its season. Its
-  label makes no difference. It's marked to wear from the first such day.
-- A garment is passed along exactly when it suits none of those days and is outgrown by the last.
-  It couldn't be worn after that either, however the baby grows, and no month counts on it.
-- A month's shortage is the wanted count minus the garments that suit it, and never below zero.
-- There's a warning exactly when some day is worse than the shortage says, and it gives a worst day.
-  So with no shortage and no warning, you have enough on each of the plan's days in that month.
-- The next bag is unopened, and nothing in another unopened bag can be worn sooner. One is named
-  whenever an unopened bag has anything to wear.
-- If a bag is unopened and has nothing to wear or to keep for later, nothing in it could ever be worn
-  again. "Pass along" has just one line for it, which counts all its garments. That no other bag gets
-  a "whole bag" line is only tested.
-- If you buy the whole shopping list, you have enough on every day that a size in sizes.csv fits. It
-  uses only those sizes, and no fewer garments in them would do. This takes what you buy to suit
-  every month in which its kind is wanted.
+The compiler also checks that only marking and ticking write to a file. At run time, any write but
+to opened.txt or bought.csv is denied, and a tick's row is checked against the lists before it's saved.
 
-Proved of reading the lists, once a file has been split into rows:
+## What's only tested
 
-- If the lists are accepted, each row of garments.csv and bought.csv is one garment, with the range
-  that's listed for its own maker and label, and no kind has two wanted counts for one month. That
-  each size is filed under its own row's maker and label is only tested.
-- Each row of sizes.csv is then one size, whose ends are the lengths that were read from that row.
-  None has a blank `from` and a `to` above 62 cm. That a first size is accepted is only tested.
-- They're never accepted while sizes.csv or growth.csv has a length with no unit that's above 0 and
-  below 40, or while one kind is another with "s" or "es" added. That other lengths and kinds are
-  accepted is only tested.
+These are tested, and not proved.
 
-Proved of reloading, marking and ticking:
-
-- After a reload, the same bag is chosen, so long as it's still listed.
-- Marking only ever tries to save the chosen bag, and never Bought. Bought is read as opened,
-  whatever opened.txt says.
-- A tick makes at most one try at saving, with the selected line's kind, size and count. It reloads
-  only if that worked.
-- Of ticks in a row, none tries to save after one has been saved, and one that isn't saved doesn't
-  hold up the next. Which keys and clicks let `x` work again is only tested.
+- Good lists are accepted with no row skipped, and a mistake is blamed on the right file and line.
+  Cells, names, sizes, opened.txt and today's date are all read and matched correctly.
+- The screen and the printed plan show the right answers, including the rows and whole bags under
+  "Pass along". They're compared with an independent model, on generated lists.
+- Ties are settled as NOTES.md says. The shopping list has the right dates, days, order and "no size
+  listed" lines, and the right size where several would do.
+- Each key and click does its job, and only the right ones let `x` work again.
+- Marks and ticks are written correctly, and never through a link to another of the files. None is
+  lost, even after a crash or if you both save at once.
 
 Only working out each day's length is proved never to crash.
-
-The compiler checks that only marking a bag and ticking write to a file, and at run time any write
-but to opened.txt or bought.csv is denied. Also checked at run time: that the estimate which was
-read is in order, that each month's days are an unbroken run, and that the lists can still be read
-with a tick's row, before it's saved.
-
-Only tested:
-
-- Splitting files into rows with none skipped, the file and line of a mistake, matching names, and
-  reading lengths, dates, counts and seasons. So is that a garment gets its own row's bag, kind,
-  count and season, and that every row of the other four lists is used.
-- Reading which bags are opened from opened.txt.
-- Which rows "Pass along" lists, and whether each says "outgrown" or "wrong season".
-- Ties between bags or between worst days.
-- The shopping list's dates, days and order, which size is chosen where several would do, and its
-  "no size listed" lines.
-- What each key does. So is that a reload keeps the page, month and kind, and what happens to a
-  choice that's gone.
-- Today's date.
-- What's written to opened.txt and bought.csv, and that no mark or tick is lost, even after a crash
-  or if you both save at once.
-- That nothing is saved through a link between opened.txt and bought.csv, or between either and a
-  list, whether or not the file is there yet.
-- All that's shown or printed. On generated lists, an independent model is compared with the plan,
-  with the printed plan, the shopping page and the Next page's "Pass along" word for word, and with
-  the counts, timelines and advice on the month, kind and bag pages. That's how the pages and the
-  printed plan are tested to agree on which bags go whole. The `…` for later months is tested on
-  generated plans, at 80 to 200 columns. That a month's page shows whole kinds and whole numbers is
-  tested on generated names, counts and screen sizes. The rest of the screen is tested by examples.

@@ -47,6 +47,10 @@ os.mkdir("baby")
 for sheet in sheets:
     shutil.copy(sheet, "baby")
 
+# README.md shows the example's plan as it's printed.
+readme = (example.parent / "README.md").read_bytes()
+assert b"```\n" + subprocess.check_output([*COMMAND, "--print"]) + b"```" in readme
+
 play([("", "Still needed"), ("p", "Priya  needed now")])
 play([("", "Still needed"), ("m", "What suits"), ("k", "Suitable"), ("bo", "Opened."), ("q", "")])
 
