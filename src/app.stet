@@ -116,15 +116,22 @@ pub fn App.tick(edit self) {
   @notice = :bought(line.kind, purchase, reload)
 }
 
-pub fn App.reload(edit self) { @notice = :reload(@load_again()) }
+pub fn App.reload(edit self) {
+  claim @keeps_the_bag_of(old self)
+
+  @notice = :reload(@load_again())
+}
+
+// So long as the chosen bag is still listed, it's still the one that would be marked.
+spec fn App.keeps_the_bag_of(self, earlier: App) -> Bool {
+  chosen = earlier.plan.bags.get(earlier.bag) else return true
+  not @plan.bags.any(bag => names.key(bag.name) == names.key(chosen.name))
+    or @bag < @plan.bags.size and names.key(@plan.bags[@bag].name) == names.key(chosen.name)
+}
 
 // Reads the lists and the date again. If a list has a mistake, the plan stays as it was.
 fn App.load_again(edit self) -> Reload {
-  // So long as the chosen bag is still listed, it's still the one that would be marked.
-  claim if (old self).plan.bags.get(old @bag) is some(chosen)
-      and @plan.bags.any(bag => names.key(bag.name) == names.key(chosen.name)) {
-    @bag < @plan.bags.size and names.key(@plan.bags[@bag].name) == names.key(chosen.name)
-  }
+  claim @keeps_the_bag_of(old self)
 
   fresh = App.load(@folder) catch e { return :refused("{e}") }
   gone = if @find_again(@page, fresh.plan) is none { @chosen(@page) } else { none }
