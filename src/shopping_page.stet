@@ -8,13 +8,6 @@ import ./styles
 import ./words
 
 pub fn show(edit app: App) {
-  if app.has_just_ticked {
-    ui.intercept_keys(event => {
-      if allows_another_tick(event) { app.allow_tick() }
-      false
-    })
-  }
-
   if keyboard.is_pressed(:tick) { app.tick() }
 
   plan = copy app.plan
@@ -48,7 +41,9 @@ pub fn show(edit app: App) {
   }
 }
 
-// Each of the program's keys does but x, even one that has nothing to do on this page.
-fn allows_another_tick(event: Event) -> Bool {
-  event is :key(key, :plain) and keyboard.is_used(key) and key != Command.tick.key
+// Any of the program's keys but x lets x work again, even one that has nothing to do on this page.
+// The view passes each key here, since intercepting them a second time would slow each frame.
+pub fn before_key(edit app: App, event: Event) {
+  :key(key, :plain) = event else return
+  if keyboard.is_used(key) and key != Command.tick.key { app.allow_tick() }
 }

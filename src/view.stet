@@ -12,8 +12,9 @@ import ./styles
 import ./words
 
 pub fn show(edit app: App) {
-  ui.intercept_keys(_ => {
+  ui.intercept_keys(event => {
     app.notice = none
+    shopping_page.before_key(edit app, event)
     false
   })
 
