@@ -196,16 +196,19 @@ read.
 - A next bag is named whenever an unopened one has anything to wear. It's unopened, and no other
   unopened bag is needed sooner.
 - The whole shopping list gives you enough on every day that a listed size fits, and no fewer
-  garments in those sizes would do. This takes what you buy to suit every month when it's wanted.
-- Once the files are split into rows, each row of garments.csv and bought.csv is one garment. The
-  lists are never accepted with a missing unit, a blank `from` or a plural that's refused above.
+  garments in those sizes would do. This takes what you buy to suit every month in which its kind is
+  wanted.
+- Of lists that are accepted, each row that was read from garments.csv or bought.csv is one garment.
+  No length above 0 and below 40 lacks a unit, no size above 62 cm has a blank `from`, and no kind is
+  another with "s" or "es" added.
 - After a reload, the same bag is chosen if it's still listed. Marking tries to save only the chosen
   bag, and never Bought.
 - A tick makes at most one try at saving, with the selected line's kind, size and count. Of ticks in
   a row, none tries to save after one has been saved.
 
 The compiler also checks that only marking and ticking write to a file. At run time, any write but
-to opened.txt or bought.csv is denied, and a tick's row is checked against the lists before it's saved.
+to opened.txt or bought.csv is denied, and a tick's row is checked against the lists before it's
+saved.
 
 ## What's only tested
 
@@ -214,7 +217,7 @@ These are tested, and not proved.
 - Good lists are accepted with no row skipped, and a mistake is blamed on the right file and line.
   Cells, names, sizes, opened.txt and today's date are all read and matched correctly.
 - The screen and the printed plan show the right answers, including the rows and whole bags under
-  "Pass along". They're compared with an independent model, on generated lists.
+  "Pass along". The answers are compared with an independent model, on generated lists.
 - Ties are settled as NOTES.md says. The shopping list has the right dates, days, order and "no size
   listed" lines, and the right size where several would do.
 - Each key and click does its job, and only the right ones let `x` work again.
